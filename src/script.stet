@@ -1,0 +1,100 @@
+// Reads a script into the turns that will be taken, in order. Every mistake is found here, so any
+// Script can be performed.
+import unicode
+import ./flourish { Feet, Side }
+import ./line { Line }
+import ./movement { Movement, read_feet, read_movements }
+import ./ringmaster { Mistake }
+
+pub data Sleepers { left: Text, right: Text }
+
+pub fn Sleepers.name(self, side: Side) -> Str {
+  if side == :left { @left } else { @right }
+}
+
+pub data Turn { side: Side, movements: List<Movement> }
+
+pub data Script { title: Text?, sleepers: Sleepers, length: Feet, turns: List<Turn> }
+
+type Reader {
+  title: Text? = none,
+  sleepers: Sleepers? = none,
+  length: Feet? = none,
+  turns: List<Turn> = [],
+}
+
+const no_sleepers = "The artistes have not been introduced. Begin with: sleepers Mabel and Arthur"
+const no_blanket = "No blanket has been provided. Begin with: blanket 600 feet"
+
+fn is_same_name(a: Str, b: Str) -> Bool { unicode.name_key(a) == unicode.name_key(b) }
+
+fn read_sleepers(edit line: Line) -> Sleepers {
+  left = line.words(until: "and")
+  right = if line.eat("and") { line.words(until: "and") } else { "" }
+  if left.is_empty() or right.is_empty() or not line.is_finished() {
+    fail line.mistake("The bed is licensed for exactly two, as in: sleepers Mabel and Arthur")
+  }
+
+  if is_same_name(left, right) {
+    fail line.mistake("The artistes may share a bed, but not a name.")
+  }
+
+  Sleepers { left, right }
+}
+
+fn Reader.read_turn(edit self, edit line: Line, name: Str) {
+  sleepers = @sleepers else fail line.mistake(no_sleepers)
+  if @length is none { fail line.mistake(no_blanket) }
+  side = Side.all.first_where(each => is_same_name(sleepers.name(each), name))
+    else fail line.mistake(
+      "'{name}' is not in this bed. It holds {sleepers.left} and {sleepers.right}."
+    )
+
+  @turns.push(Turn { side, movements: read_movements(edit line) })
+}
+
+fn settled_twice(line: Line, what: Str) -> Mistake {
+  line.mistake("The {what} cannot be changed once announced.")
+}
+
+fn Reader.read_line(edit self, edit line: Line) {
+  if line.label() is some(name) {
+    @read_turn(edit line, name)
+  } else if line.eat("night") {
+    if @title is not none { fail settled_twice(line, "title") }
+    @title = line.quote("a title")
+  } else if line.eat("sleepers") {
+    if @sleepers is not none { fail settled_twice(line, "sleepers") }
+    @sleepers = read_sleepers(edit line)
+  } else if line.eat("blanket") {
+    if @length is not none {
+      fail line.mistake("There is only one blanket. That is the act.")
+    }
+
+    @length = read_feet(edit line)
+  } else if not line.is_finished() {
+    fail line.disappointment("a sleeper's name and a colon, or night, sleepers or blanket")
+  }
+
+  line.finish()
+}
+
+pub fn parse(source: [u8]) -> Script fails Mistake {
+  var reader = Reader {}, number = 0
+
+  // What's missing altogether is blamed on the last line that says anything.
+  var last_line = 1
+  for bytes in (source.strip_prefix("\u{feff}") else source).split('\n') {
+    number += 1
+    var line = Line(number, bytes)
+    if not line.is_finished() { last_line = number }
+    reader.read_line(edit line)
+  }
+
+  Script {
+    title: reader.title,
+    sleepers: reader.sleepers else fail Mistake { line: last_line, complaint: no_sleepers },
+    length: reader.length else fail Mistake { line: last_line, complaint: no_blanket },
+    turns: reader.turns,
+  }
+}
