@@ -133,3 +133,12 @@ pub fn Line.amount(edit self, unit: Str, units: Str, least: Int, most: Int) -> I
 
   fail @disappointment("a whole number of {units} from {least} to {most}")
 }
+
+// Takes a count such as "3 times", or returns 1 if there's none.
+pub fn Line.times(edit self, most: Int) -> Int {
+  if @tokens.get(1) is some(:word(word)) and word.lower_ascii() is "times" | "time" {
+    return @amount("time", "times", 1, most)
+  }
+
+  1
+}

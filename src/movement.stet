@@ -1,6 +1,10 @@
 // What a sleeper can do, and how it's written.
+import unicode
 import ./flourish { Angle, Feet, Shape, Side, max_feet }
 import ./line { Line }
+
+// Habits multiply, so without a limit a few lines could outlast the audience.
+const max_movements = 10_000
 
 pub type Movement = draw(Shape, Feet) | kick(Angle) | snore
 
@@ -40,15 +44,57 @@ fn read_verb(edit line: Line, verb: Verb) -> List<Movement> {
   }
 }
 
-// Reads the rest of a line: movements with commas between them.
-pub fn read_movements(edit line: Line) -> List<Movement> {
+// The habits that have been formed so far, each written out in full. A habit can only use earlier
+// ones, so none goes on for ever.
+pub type Habits { by_name: Map<Text, List<Movement>> }
+
+pub fn Habits.new() -> Habits { Habits { by_name: Map() } }
+
+// Reads the rest of the line as a new habit.
+pub fn Habits.form(edit self, name: Str, edit line: Line) {
+  key = unicode.name_key(name)
+  if name.is_empty() or name.contains(" ") {
+    fail line.mistake(
+      "A habit is known by a single word, as in: habit fidget: tuck 9, kick left 30"
+    )
+  }
+
+  if Verb.from_name(key) is not none or @by_name.has(key) {
+    fail line.mistake("'{name}' is in the repertoire already, and old habits cannot be changed.")
+  }
+
+  @by_name[key] = read_movements(edit line, self)
+}
+
+fn read_movement(edit line: Line, habits: Habits) -> List<Movement> {
+  word = line.word("a movement")
+  key = unicode.name_key(word)
+  if Verb.from_name(key) is some(verb) { return read_verb(edit line, verb) }
+  if habits.by_name.get(key) is some(habit) { return habit }
+
+  known = Verb.all.map(verb => "{verb.name}") + habits.by_name.keys()
+  fail line.mistake(
+    "No artiste has been trained to '{word}'. The repertoire is: {known.join(", ")}."
+  )
+}
+
+// Reads the rest of a line: movements and habits with commas between them, each perhaps followed
+// by a number of times.
+pub fn read_movements(edit line: Line, habits: Habits) -> List<Movement> {
   var movements = List<Movement>()
   loop {
-    word = line.word("a movement")
-    verb = Verb.from_name(word.lower_ascii())
-      else fail line.mistake("No artiste in this company has been trained to '{word}'.")
-    movements.append(read_verb(edit line, verb))
+    once = read_movement(edit line, habits)
+    times = line.times(max_movements)
+    if movements.size + once.size * times > max_movements {
+      fail line.mistake("The doctor forbids more than {max_movements} movements in one turn.")
+    }
+
+    for _ in 0..times { movements.extend(once) }
     if line.is_finished() { return movements }
+    if line.eat("until") {
+      fail line.mistake("'until morning' goes on the line above the turns, and 'end' below them.")
+    }
+
     if not line.eat_comma() { fail line.disappointment("a comma or the end of the line") }
   }
 }

@@ -3,8 +3,9 @@
 import unicode
 import ./flourish { Feet, Side }
 import ./line { Line }
-import ./movement { Movement, read_feet, read_movements }
+import ./movement { Habits, Movement, read_feet, read_movements }
 import ./ringmaster { Mistake }
+import ./schedule { Pace, Schedule, night_minutes }
 
 pub data Sleepers { left: Text, right: Text }
 
@@ -14,19 +15,32 @@ pub fn Sleepers.name(self, side: Side) -> Str {
 
 pub data Turn { side: Side, movements: List<Movement> }
 
-pub data Script { title: Text?, sleepers: Sleepers, length: Feet, turns: List<Turn> }
+pub data Script {
+  title: Text?,
+  sleepers: Sleepers,
+  length: Feet,
+  pace: Pace,
+  turns: List<Turn>,  // as they're written
+  order: List<Size>,  // the position in `turns` of each one that's taken
+}
 
 type Reader {
   title: Text? = none,
   sleepers: Sleepers? = none,
   length: Feet? = none,
+  habits: Habits = Habits(),
   turns: List<Turn> = [],
+  schedule: Schedule = Schedule(),
 }
 
 const no_sleepers = "The artistes have not been introduced. Begin with: sleepers Mabel and Arthur"
 const no_blanket = "No blanket has been provided. Begin with: blanket 600 feet"
 
 fn is_same_name(a: Str, b: Str) -> Bool { unicode.name_key(a) == unicode.name_key(b) }
+
+fn Sleepers.side_of(self, name: Str) -> Side? {
+  Side.all.first_where(side => is_same_name(@name(side), name))
+}
 
 fn read_sleepers(edit line: Line) -> Sleepers {
   left = line.words(until: "and")
@@ -45,12 +59,12 @@ fn read_sleepers(edit line: Line) -> Sleepers {
 fn Reader.read_turn(edit self, edit line: Line, name: Str) {
   sleepers = @sleepers else fail line.mistake(no_sleepers)
   if @length is none { fail line.mistake(no_blanket) }
-  side = Side.all.first_where(each => is_same_name(sleepers.name(each), name))
-    else fail line.mistake(
-      "'{name}' is not in this bed. It holds {sleepers.left} and {sleepers.right}."
-    )
+  side = sleepers.side_of(name) else fail line.mistake(
+    "'{name}' is not in this bed. It holds {sleepers.left} and {sleepers.right}."
+  )
 
-  @turns.push(Turn { side, movements: read_movements(edit line) })
+  @schedule.add(line, @turns.size)
+  @turns.push(Turn { side, movements: read_movements(edit line, @habits) })
 }
 
 fn settled_twice(line: Line, what: Str) -> Mistake {
@@ -58,8 +72,13 @@ fn settled_twice(line: Line, what: Str) -> Mistake {
 }
 
 fn Reader.read_line(edit self, edit line: Line) {
-  if line.label() is some(name) {
-    @read_turn(edit line, name)
+  if line.label() is some(label) {
+    (first, rest) = label.cut(' ')
+    if first.equals_no_case_ascii("habit") and @sleepers?.side_of(label) is none {
+      @habits.form(rest else "", edit line)
+    } else {
+      @read_turn(edit line, label)
+    }
   } else if line.eat("night") {
     if @title is not none { fail settled_twice(line, "title") }
     @title = line.quote("a title")
@@ -72,8 +91,23 @@ fn Reader.read_line(edit self, edit line: Line) {
     }
 
     @length = read_feet(edit line)
+  } else if line.eat("pace") {
+    pace = line.amount("minute", "minutes", 1, night_minutes)
+    @schedule.set_pace(line, pace)
+  } else if line.eat("repeat") {
+    count = line.amount("time", "times", 1, night_minutes)
+    @schedule.open(line, :times(count))
+  } else if line.eat("until") {
+    if not line.eat("morning") { fail line.disappointment("'morning'") }
+    @schedule.open(line, :until_morning)
+  } else if line.eat("end") {
+    @schedule.close(line)
+  } else if line.eat("habit") {
+    fail line.mistake("A habit's name is followed by a colon, as in: habit fidget: tuck 9")
   } else if not line.is_finished() {
-    fail line.disappointment("a sleeper's name and a colon, or night, sleepers or blanket")
+    fail line.disappointment(
+      "a sleeper's name and a colon, or night, sleepers, blanket, pace, habit, repeat, until or end"
+    )
   }
 
   line.finish()
@@ -95,6 +129,8 @@ pub fn parse(source: [u8]) -> Script fails Mistake {
     title: reader.title,
     sleepers: reader.sleepers else fail Mistake { line: last_line, complaint: no_sleepers },
     length: reader.length else fail Mistake { line: last_line, complaint: no_blanket },
+    pace: reader.schedule.pace,
     turns: reader.turns,
+    order: reader.schedule.finish(),
   }
 }

@@ -45,6 +45,20 @@ test "a mistake names its line" {
     ("Ann: coil 5", "'left' or 'right'"),
     ("Ann: kick left 361", "degrees from 0 to 360"),
     ("Ann: roll 1 left 4611686018427387904", "degrees from 0 to 360"),
+    ("Ann: snore 0 times", "times from 1 to 10000"),
+    ("Ann: snore 10000 times, snore", "doctor forbids"),
+    ("Ann: snore until morning", "the line above"),
+    ("habit fuss: snore, fuss", "trained to 'fuss'"),
+    ("habit Roll: snore", "repertoire already"),
+    ("habit a b: snore", "single word"),
+    ("habit: snore", "single word"),
+    ("habit fuss", "followed by a colon"),
+    ("repeat 2 times", "has no 'end'"),
+    ("repeat 2\nend", "no turns at all"),
+    ("until morning\nend", "no turns at all"),
+    ("until noon", "promised 'morning'"),
+    ("end", "never began"),
+    ("pace 0", "minutes from 1 to 480"),
     ("blanket 5", "only one blanket"),
     ("sleepers A and B", "cannot be changed"),
     ("night \"Frost", "left open"),
@@ -65,4 +79,61 @@ test "a night needs two sleepers and a blanket" {
   expect_mistake("sleepers A and B and C", 1, "exactly two")
   expect_mistake("sleepers Zoë and ZOË", 1, "not a name")
   expect_mistake(['\n', 0xff], 2, "UTF-8")
+}
+
+test "a habit can be repeated, and can use earlier habits" {
+  expect movements("habit a: kick left 1\nhabit B: a 2 times, snore\nAnn: b 2 times")
+    == [:kick(1), :kick(1), :snore, :kick(1), :kick(1), :snore]
+  expect_mistake("habit a: snore\nhabit A: snore", 2, "repertoire already")
+  expect_mistake("habit a: snore 101 times\nhabit b: a 100 times", 2, "doctor forbids")
+}
+
+test "a sleeper may be named after a word of the language" {
+  script = parse("sleepers Habit and End\nblanket 5\nEnd: snore\nHabit: snore")
+  expect script.turns.map(turn => turn.side) == [:right, :left]
+}
+
+test "repeats nest" {
+  expect parse("{bed}repeat 2 times\nAnn: snore\nrepeat 2\nOld Bob: snore\nend\nend").order
+    == [0, 1, 1, 0, 1, 1]
+}
+
+test "morning stops the last round wherever it has got to" {
+  night = "Ann: snore\nuntil morning\nOld Bob: snore\nAnn: snore\nend\n"
+  expect parse("{bed}{night}").order.size == 48
+  expect parse("{bed}pace 140 minutes\n{night}").order == [0, 1, 2, 1]
+  expect_mistake("{bed}{night}Ann: snore", 8, "48 turns of 10 minutes")
+  expect_mistake("{bed}{night}pace 1", 8, "before the first turn")
+}
+
+test "a repeat that outlasts the night is refused" {
+  expect parse("{bed}repeat 48\nAnn: snore\nend").order.size == 48
+  expect_mistake("{bed}repeat 49\nAnn: snore\nend", 3, "Morning comes first")
+}
+
+const every_part = """
+  night "Zoë's"  # a comment
+  sleepers Ann and Bob
+  blanket 100 feet
+  pace 20
+  habit fuss: tuck 5, kick left 30
+  repeat 2 times
+    Ann: fuss 3 times, coil left 9
+  end
+  until morning
+    Bob: roll 4 right 10, snore
+  end
+  """
+
+test "a damaged script is read or announced" (changes: List<(u16, u8?)>) {
+  var source = copy every_part.bytes
+  for (position, change) in changes {
+    if source.is_empty() { break }
+    at = Int(position) % source.size
+    if change is some(byte) { source[at] = byte } else { _ = source.remove(at) }
+  }
+
+  _ = parse(source) catch mistake {
+    expect ringmaster.announce(mistake, source).contains("on line {mistake.line}.")
+  }
 }

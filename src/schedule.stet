@@ -1,0 +1,79 @@
+// The order in which turns are taken, with every repeat written out, and the clock that ends it.
+import ./line { Line }
+import ./ringmaster { Mistake }
+
+const bedtime_hour = 22
+pub const night_minutes = 8 * 60
+
+// The minutes that each turn takes.
+pub type Pace = Int where 1 <= it <= night_minutes
+
+// The time of night, `minute` minutes after bedtime.
+pub fn clock_time(minute: Int) -> Text {
+  hour = (bedtime_hour + minute / 60) % 24
+  "{(hour + 11) % 12 + 1}.{(minute % 60).zero_pad(2)} {if hour < 12 { "a.m." } else { "p.m." }}"
+}
+
+expect clock_time(0) == "10.00 p.m." and clock_time(125) == "12.05 a.m."
+expect clock_time(night_minutes) == "6.00 a.m."
+
+pub type Repeat = times(Int) | until_morning
+
+// A repeat that hasn't met its `end`. Its turns begin at `start` in the order.
+type Block { line: Int, start: Size, repeat: Repeat }
+
+// `order` has the position in the script of each turn that's taken.
+pub type Schedule { pub readonly pace: Pace, order: List<Size>, blocks: List<Block> }
+
+pub fn Schedule.new() -> Schedule { Schedule { pace: 10, order: [], blocks: [] } }
+
+pub fn Schedule.set_pace(edit self, line: Line, pace: Pace) {
+  if not @order.is_empty() {
+    fail line.mistake("The pace must be agreed before the first turn.")
+  }
+
+  @pace = pace
+}
+
+// How many more turns can begin before morning.
+fn Schedule.turns_left(self) -> Int { night_minutes.ceil_div(@pace) - @order.size }
+
+fn Schedule.overslept(self, line: Int) -> Mistake {
+  turns = night_minutes.ceil_div(@pace).with_noun("turn", "turns")
+  minutes = @pace.with_noun("minute", "minutes")
+  advice = if @pace > 1 { " For more, begin with: pace 1 minute" } else { "" }
+  Mistake { line, complaint: "Morning comes first. The night holds {turns} of {minutes}.{advice}" }
+}
+
+pub fn Schedule.add(edit self, line: Line, turn: Size) {
+  if @turns_left() == 0 { fail @overslept(line.number) }
+  @order.push(turn)
+}
+
+pub fn Schedule.open(edit self, line: Line, repeat: Repeat) {
+  @blocks.push(Block { line: line.number, start: @order.size, repeat })
+}
+
+pub fn Schedule.close(edit self, line: Line) {
+  block = @blocks.pop() else fail line.mistake("This is the end of something that never began.")
+  round = copy @order[block.start..]
+  if round.is_empty() {
+    fail Mistake { line: block.line, complaint: "An encore has been called for no turns at all." }
+  }
+
+  more = match block.repeat {
+    :times(count) => (count - 1) * round.size
+    :until_morning => @turns_left()
+  }
+
+  if more > @turns_left() { fail @overslept(block.line) }
+  for at in 0..more { @order.push(round[at % round.size]) }
+}
+
+pub fn Schedule.finish(self) -> List<Size> {
+  if @blocks.last() is some(block) {
+    fail Mistake { line: block.line, complaint: "What begins here has no 'end'. All things must." }
+  }
+
+  @order
+}
