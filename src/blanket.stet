@@ -5,7 +5,7 @@ import ./flourish { Angle, Feet, Flourish, Heading, Shape, Side, turned }
 // One sleeper's flourishes, oldest first, and the way that the next will go.
 pub data Drawing { flourishes: List<Flourish> = [], facing: Heading }
 
-spec fn Drawing.total(self) -> Int { @flourishes.sum(each => each.feet) }
+pub spec fn Drawing.total(self) -> Int { @flourishes.sum(each => each.feet) }
 
 pub fn Drawing.feet(self) -> Int {
   claim result == @total()

@@ -1,0 +1,65 @@
+// Performs a script, and keeps a record of the thefts.
+import ./blanket { Blanket }
+import ./flourish { Flourish, Shape, Side }
+import ./script { Script, Turn }
+
+// The flourishes that were pulled right out, newest first, and then one that was only shortened.
+pub data Goods { whole: List<Shape>, part: Shape? }
+
+// All that one turn took from the other sleeper. `minute` is how long after bedtime it began.
+pub data Theft { minute: Int, thief: Side, feet: Int, goods: Goods }
+
+pub data Dawn { blanket: Blanket, thefts: List<Theft> }
+
+fn missing_goods(before: [Flourish], after: [Flourish]) -> Goods {
+  whole = before[after.size..].reversed().map(each => each.shape)
+  if after.last() is some(last) and last.feet < before[after.size - 1].feet {
+    return Goods { whole, part: last.shape }
+  }
+
+  Goods { whole, part: none }
+}
+
+fn take_turn(edit blanket: Blanket, turn: Turn, minute: Int) -> Theft? {
+  claim blanket.length == old blanket.length
+
+  // A theft is recorded just when the other sleeper has lost something, and for what they lost.
+  claim (old blanket).drawing(turn.side.other()).total()
+    == blanket.drawing(turn.side.other()).total() + (result?.feet else 0)
+  claim if result is some(theft) {
+    theft.feet > 0 and theft.thief == turn.side and blanket.slack == 0
+  }
+
+  before = copy blanket.drawing(turn.side.other())
+  for movement in turn.movements {
+    invariant blanket.drawing(turn.side.other()).total() <= before.total()
+    invariant blanket.slack == 0 or blanket.drawing(turn.side.other()).total() == before.total()
+
+    match movement {
+      :draw(shape, feet) => blanket.draw(turn.side, shape, feet)
+      :kick(degrees) => blanket.kick(turn.side, degrees)
+      :snore => {}
+    }
+  }
+
+  after = blanket.drawing(turn.side.other())
+  lost = before.feet() - after.feet()
+  if lost == 0 { return none }
+  goods = missing_goods(before.flourishes, after.flourishes)
+  Theft { minute, thief: turn.side, feet: lost, goods }
+}
+
+pub fn perform(script: Script) -> Dawn {
+  claim result.blanket.length == script.length
+
+  // Nobody is accused on a night that ends with blanket to spare.
+  claim result.blanket.slack == 0 or result.thefts.is_empty()
+
+  var blanket = Blanket(script.length), thefts = List<Theft>()
+  for taken, position in script.order {
+    theft = take_turn(edit blanket, script.turns[position], taken * script.pace) else continue
+    thefts.push(theft)
+  }
+
+  Dawn { blanket, thefts }
+}

@@ -1,0 +1,22 @@
+fn thefts(turns: Str) -> List<Theft> {
+  perform(script.parse("sleepers Ann and Bob\nblanket 100\n{turns}")).thefts
+}
+
+test "using up the slack is no theft" { expect thefts("Ann: tuck 60\nBob: tuck 40").is_empty() }
+
+test "a turn's takings are one theft, newest flourish first" {
+  goods = Goods { whole: [:roll(0, 5), :tuck], part: :coil(:left) }
+  expect thefts("Bob: coil left 50, tuck 10, roll 5\nAnn: snore\nAnn: tuck 20 3 times")
+    == [Theft { minute: 20, thief: :left, feet: 25, goods }]
+}
+
+test "what's stolen can be stolen back" {
+  night = thefts("Ann: tuck 100\nuntil morning\nBob: tuck 7\nAnn: tuck 7\nend")
+  expect night.size == 47 and night.all(theft => theft.feet == 7)
+  expect night[46]
+    == Theft { minute: 470, thief: :right, feet: 7, goods: Goods { whole: [:tuck], part: none } }
+}
+
+test "nothing is taken from a sleeper who has nothing" {
+  expect thefts("Bob: tuck 30\nAnn: tuck 500\nAnn: tuck 1").map(theft => theft.feet) == [30]
+}
