@@ -1,0 +1,65 @@
+import ./flourish { Angle, Shape }
+import ./night
+import ./script
+
+fn laid(feet: Int, turns: Str) -> Layout {
+  lay_out(night.perform(script.parse("sleepers Ann and Bob\nblanket {feet}\n{turns}")).blanket)
+}
+
+// Whether the right end is this far across and up from the left one.
+fn Layout.spans(self, x: F64, y: F64, within: F64 = 0.05) -> Bool {
+  (@right.at - @left.at - vec2(x, y)).length() < within
+}
+
+test "the sleepers roll away from each other, and turn as they're told" {
+  expect laid(30, "Ann: roll 10\nBob: roll 20").spans(30.0, 0.0)
+  expect laid(30, "Ann: kick left 90, roll 10\nBob: roll 20").spans(20.0, 10.0)
+  expect laid(157, "Bob: roll 157 right 90").spans(99.95, -99.95)
+}
+
+test "a robbed roll stops short on the same curve" {
+  expect laid(314, "Bob: roll 314 left 180\nAnn: tuck 157").spans(99.95, 99.95)
+}
+
+test "a tuck comes back to its start, even when it's robbed" {
+  expect laid(60, "Bob: tuck 60").spans(0.0, 0.0)
+  expect laid(60, "Bob: tuck 60\nAnn: roll 25").spans(25.0, 0.0)
+}
+
+test "a long coil winds round its sleeper, and leaves the other outside" {
+  layout = laid(600, "Bob: coil {each("left", "right")} 600")
+  expect layout.right.is_wound and not layout.left.is_wound
+
+  layers = layout.joints[12 * links_per_foot..585 * links_per_foot]
+  expect layers.all(joint => 7.0 < (joint - layout.right.at).length() < 23.0)
+  expect layout.right.at.x - layout.left.at.x > 30.0
+}
+
+test "coiling again adds to the same spiral" {
+  expect laid(300, "Bob: coil left 100 3 times") == laid(300, "Bob: coil left 300")
+}
+
+test "the slack lies level between the sleepers" {
+  layout = laid(each(1, 7, 100, 2345), "")
+  expect layout.right.at.x > layout.left.at.x
+  expect (layout.right.at.y - layout.left.at.y).abs() < 0.01
+}
+
+type Some = Int where 1 <= it <= 300
+
+test "the blanket lies in one piece of its own length" (
+  length: Some,
+  steps: List<(Side, Angle, Shape, Some)>,
+) {
+  var blanket = Blanket(length)
+  for (side, degrees, shape, feet) in steps {
+    blanket.kick(side, degrees)
+    blanket.draw(side, shape, feet)
+  }
+
+  joints = lay_out(blanket).joints
+  expect joints.size == 4 * length + 1
+  for at in 1..joints.size {
+    expect ((joints[at] - joints[at - 1]).length() - 0.25).abs() < 1e-9
+  }
+}
