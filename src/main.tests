@@ -1,0 +1,49 @@
+import server/scenarios { CommandResult, read_file, run_command }
+
+const good = "sleepers Ann and Bob\nblanket 20\nBob: tuck 9\nAnn: coil left 20\n"
+const bad = "sleepers Ann and Bob\nblanket 20\nCat: roll 3\n"
+
+fn with_tool(scene: fn()) {
+  scenarios.run(
+    main,
+    autostart: false,
+    files: [("good", good), ("bad", bad), ("old", "old")],
+    scene,
+  )
+}
+
+test "a script gives the same poster, however it comes and goes" with scenarios {
+  with_tool(() => {
+    printed = run_command("good")
+    expect printed.exit_code == 0 and printed.stdout.starts_with("<svg")
+    expect run_command("", input: good) == printed
+    expect run_command("good -o new") == CommandResult {}
+    expect read_file("new") == printed.stdout
+  })
+}
+
+test "a mistake is announced, and leaves the old poster up" with scenarios {
+  stderr = """
+    LADIES AND GENTLEMEN, PRAY SILENCE.
+    It is my grave duty to announce a misfortune on line 3.
+
+        3 | Cat: roll 3
+
+    'Cat' is not in this bed. It holds Ann and Bob.
+    There will be no dawn. Kindly leave by the foot of the bed.
+
+    """
+  with_tool(() => {
+    expect run_command("bad -o old") == CommandResult { exit_code: 1, stderr }
+    expect read_file("old") == "old"
+  })
+}
+
+test "trouble with a file exits with 2, and harms no script" with scenarios {
+  with_tool(() => {
+    expect run_command("x")
+      == CommandResult { exit_code: 2, stderr: "blanket: \"x\": no such file or folder\n" }
+    expect run_command("good -o good").exit_code == 2
+    expect read_file("good") == good
+  })
+}

@@ -1,0 +1,101 @@
+// The picture in the middle of the poster: a four-poster bed at sunrise, with the blanket on it.
+import markup
+import math { pi }
+import vectors { vec2 }
+import ./ink { black, cream, gold, navy, red, twilight }
+import ./layout { Layout, Point }
+import ./stripes
+
+// The part of the bed that's clear of its canopy, its posts and the sun.
+const room: Point = vec2(780.0, 550.0)
+const middle: Point = vec2(500.0, 687.0)
+
+// `scale` is the poster's units to a foot, and `focus` is the point that's put in the middle.
+data Camera { scale: F64, focus: Point }
+
+fn Camera.showing(points: [Point]) -> Camera {
+  var low = points[0], high = points[0]
+  for point in points {
+    low = low.min(point)
+    high = high.max(point)
+  }
+
+  size = high - low + vec2(layout.blanket_width, layout.blanket_width)
+  Camera { scale: min(room.x / size.x, room.y / size.y), focus: low.mix(high, 0.5) }
+}
+
+fn Camera.frame(self, scene: Html) -> Html {
+  """
+    <g transform="translate({middle.x} {middle.y}) scale({@scale.to_fixed(6)})
+      translate({(-@focus.x).to_fixed(3)} {@focus.y.to_fixed(3)})">
+    {scene}
+    </g>
+    """
+}
+
+fn sky() -> Html {
+  var parts = List<Html>()
+  for ray in -7..=7 {
+    parts.push("<path d='M0 0-46-880H46Z' transform='translate(500 1040) rotate({ray * 12})'/>\n")
+  }
+
+  // Steps of an irrational size scatter the stars evenly, and the same way every night.
+  for star in 1..=46 {
+    (across, down) = (F64(star) * 0.7548777, F64(star) * 0.5698403)
+    (x, height) = (across - across.floor(), down - down.floor())
+    radius = 3.5 + 1.5 * (F64(star) * pi * 0.37).sin()
+    parts.push(ink.star(100.0 + 800.0 * x, 410.0 + 440.0 * height * height, radius, "#6f7f96"))
+  }
+
+  """
+    <clipPath id="sky"><rect x="76" y="350" width="848" height="670"/></clipPath>
+    <g clip-path="url(#sky)" fill="{twilight}">
+    <rect x="76" y="350" width="848" height="670" fill="{navy}"/>
+    {parts}
+    <g fill="#f08a5a" opacity=".13"><ellipse cx="500" cy="1050" rx="560" ry="290"/></g>
+    <g fill="#f08a5a" opacity=".17"><ellipse cx="500" cy="1050" rx="370" ry="200"/></g>
+    <g fill="#f5a04e" opacity=".28"><ellipse cx="500" cy="1050" rx="215" ry="130"/></g>
+    <circle cx="500" cy="1075" r="112" fill="none" stroke="{gold}" stroke-width="20"
+      stroke-dasharray="3 8"/>
+    <circle cx="500" cy="1075" r="98" fill="{gold}"/>
+    </g>
+    """
+}
+
+fn canopy() -> Html {
+  Html.join(List.filled_by(17, flap => {
+    shape = "M{75 + 50 * flap} 346h50v26a25 22 0 0 1-50 0Z"
+    drawn: Html = "<path d='{shape}' fill='{if flap % 2 == 0 { red } else { cream }}'/>\n"
+    drawn
+  }))
+}
+
+fn bedpost(x: Int) -> Html {
+  twists = List.filled_by(21, twist => "M-11 {362 + 32 * twist}l22-16v16l-22 16Z").join("")
+  """
+    <g transform="translate({x} 0)" fill="{gold}">
+    <rect x="-11" y="340" width="22" height="690"/>
+    <path d="{twists}" fill="{red}" stroke-width="1.2"/>
+    <path d="M-6 332C-24 318-8 308 0 292C8 308 24 318 6 332Z"/>
+    <rect x="-16" y="331" width="32" height="19" rx="4"/>
+    <circle cy="1046" r="11"/><rect x="-16" y="1016" width="32" height="21" rx="4"/>
+    </g>
+    """
+}
+
+pub fn draw(laid: Layout) -> Html {
+  camera = Camera.showing(laid.joints)
+  """
+    {sky()}
+    {camera.frame(stripes.draw(laid.joints, camera.scale))}
+    <g stroke="{black}" stroke-width="2.5" stroke-linejoin="round">
+    {canopy()}
+    <path d="M76 336H924v11H76ZM76 1020H924v13H76Z" fill="{gold}"/>
+    {bedpost(72)}
+    {bedpost(928)}
+    </g>
+    """
+}
+
+expect Camera.showing([vec2(0.0, 0.0), vec2(76.2, 4.0)])
+  == Camera { scale: 10.0, focus: vec2(38.1, 2.0) }

@@ -1,0 +1,35 @@
+// Draws the blanket, in feet, with one stripe to each foot.
+import markup
+import ./ink
+import ./layout { Point, blanket_width, links_per_foot }
+
+const colours: List<Text> = [ink.red, ink.cream, ink.red, ink.cream, ink.gold, ink.cream]
+
+fn path_through(joints: [Point]) -> Text {
+  "M" + joints.map(joint => "{joint.x.to_fixed(3)},{(-joint.y).to_fixed(3)}").join(" ")
+}
+
+// `scale` is the poster's units to a foot. From very far away, the blanket is drawn wider than it
+// is, so that it still shows.
+pub fn draw(joints: [Point], scale: F64) -> Html {
+  width = max(blanket_width, 1.2 / scale)
+
+  // Each stripe has its own hem, so that the blanket passes over itself where it crosses. It runs
+  // one link under the next stripe, which leaves no gap at a sharp turn.
+  var stripes = List<Html>()
+  for foot in 0..(joints.size - 1) / links_per_foot {
+    path = path_through(joints[foot * links_per_foot..].first_items(links_per_foot + 2))
+    colour = colours[foot % colours.size]
+    stripes.push("<path d='{path}' stroke-width='{width.to_fixed(2)}'/>")
+    stripes.push("<path d='{path}' stroke='{colour}'/>\n")
+  }
+
+  """
+    <g fill="none" stroke="{ink.black}" stroke-linejoin="round">
+    <path id="blanket" d="{path_through(joints)}" stroke-width="{width.to_fixed(2)}"
+      opacity=".5" transform="translate(.35 .45)"/>
+    <g id="stripes" stroke-width="{(width * 0.8).to_fixed(2)}">
+    {stripes}</g>
+    </g>
+    """
+}
