@@ -1,4 +1,5 @@
 // A flourish is one stretch of blanket, laid out by one movement.
+import ./handwriting { Letter }
 
 // Each foot is a stripe on the poster, so this keeps a poster to a size that a browser can open.
 pub const max_feet = 100_000
@@ -26,6 +27,7 @@ pub type Shape =
   | roll(degrees: Angle, over: Feet)  // bends by `degrees` in `over` feet
   | coil(Side)
   | tuck
+  | letter(Letter)
 
 // `heading` is the way that the sleeper faced on beginning it, and `feet` is what's left of it.
 pub data Flourish { shape: Shape, heading: Heading, feet: Feet }
@@ -36,6 +38,9 @@ pub fn Flourish.bend(self) -> Int {
 }
 
 pub fn turned(heading: Heading, degrees: Int) -> Heading { (heading + degrees).floor_mod(360) }
+
+// A sleeper who faces left writes a word from its end, so that it isn't upside down.
+pub fn writes_backwards(heading: Heading) -> Bool { 90 < heading < 270 }
 
 expect turned(10, -30) == 340
 expect Flourish { shape: :roll(90, 30), heading: 0, feet: 10 }.bend() == 30

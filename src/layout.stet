@@ -5,16 +5,17 @@
 import math { pi, tau }
 import vectors { Vec2, vec2 }
 import ./blanket { Blanket }
-import ./flourish { Flourish, Side }
+import ./flourish { Flourish, Heading, Side, writes_backwards }
+import ./handwriting { Letter }
 
 pub type Point = Vec2<F64>
 
 pub const links_per_foot = 4
 pub const link_feet = 1.0 / F64(links_per_foot)
-pub const blanket_width = 1.8
+pub const blanket_width = 2.4
 
 // From one layer of a coil or a fold to the next.
-const layer_gap = 2.35
+const layer_gap = 3.0
 
 // A coil of this many feet goes right round a sleeper, and leaves a hollow for them to lie in.
 const winding_feet = 80
@@ -55,11 +56,17 @@ fn winding(inner: F64, distance: F64) -> F64 {
   pi + tau * (radius - inner) / layer_gap
 }
 
+// Going backwards, the sleeper and the stroke are both reversed, and those cancel out.
+fn letter_direction(letter: Letter, heading: Heading, along: F64) -> F64 {
+  middle = if writes_backwards(heading) { F64(letter.feet()) - along } else { along }
+  letter.direction(middle - link_feet / 2.0, middle + link_feet / 2.0)
+}
+
 fn can_hold_sleeper(flourish: Flourish) -> Bool {
   flourish.shape is :coil(_) and flourish.feet >= winding_feet
 }
 
-// A roll that has been robbed stops short, while a tuck or a coil is pulled tighter.
+// A roll or a letter that has been robbed stops short, while a tuck or a coil is pulled tighter.
 fn flourish_links(flourish: Flourish, is_newest: Bool) -> List<F64> {
   claim result.size == flourish.feet * links_per_foot
 
@@ -72,6 +79,7 @@ fn flourish_links(flourish: Flourish, is_newest: Bool) -> List<F64> {
       :roll(degrees, over) => F64(degrees).to_radians() * along / F64(over)
       :coil(side) => F64(side.sign) * coil_direction(length, inner, along)
       :tuck => tuck_direction(length, along)
+      :letter(letter) => letter_direction(letter, flourish.heading, along)
     },
   )
 }
@@ -107,16 +115,18 @@ fn drawing_links(flourishes: [Flourish]) -> List<F64> {
   directions
 }
 
-// The slack lies from left to right in upright folds, which are tallest in the middle.
+// The slack lies from left to right in upright folds, with half a fold at each end.
 fn slack_links(feet: Size) -> List<F64> {
   claim result.size == feet * links_per_foot
 
   length = F64(feet)
-  folds = 2.0 * (length / 20.0).sqrt().ceil()
+
+  // An odd number of folds is symmetrical, and so ends as high as it began.
+  fold_length = length / (2.0 * (length / 12.0).sqrt().floor() + 1.0)
   links(feet, along => {
-    fold = ((1.0 - 2.0 * along / length).acos() / pi * folds).floor()
-    start = length * (1.0 - (pi * fold / folds).cos()) / 2.0
-    end = length * (1.0 - (pi * (fold + 1.0) / folds).cos()) / 2.0
+    fold = (along / fold_length).round()
+    start = max((fold - 0.5) * fold_length, 0.0)
+    end = min((fold + 0.5) * fold_length, length)
     steepness = (min(along - start, end - along) / (layer_gap / 2.0)).clamp(0.0, pi / 2.0)
     steepness * (pi * fold).cos()
   })

@@ -31,7 +31,7 @@ test "a long coil winds round its sleeper, and leaves the other outside" {
   expect layout.right.is_wound and not layout.left.is_wound
 
   layers = layout.joints[12 * links_per_foot..585 * links_per_foot]
-  expect layers.all(joint => 7.0 < (joint - layout.right.at).length() < 23.0)
+  expect layers.all(joint => 7.0 < (joint - layout.right.at).length() < 26.0)
   expect layout.right.at.x - layout.left.at.x > 30.0
 }
 
@@ -43,6 +43,20 @@ test "the slack lies level between the sleepers" {
   layout = laid(each(1, 7, 100, 2345), "")
   expect layout.right.at.x > layout.left.at.x
   expect (layout.right.at.y - layout.left.at.y).abs() < 0.01
+}
+
+test "every letter ends level with its start, and further on" {
+  letter = each(Letter.all)
+  var blanket = Blanket(letter.feet())
+  blanket.draw(:right, :letter(letter), letter.feet())
+  end = lay_out(blanket).right.at
+  expect end.x > 8.0 and end.y.abs() < 0.5
+}
+
+test "a word reads the same from either side of the bed" {
+  feet = Letter.n.feet() + Letter.o.feet()
+  (left, right) = (laid(feet, "Ann: mutter \"no\""), laid(feet, "Bob: mutter \"NO\""))
+  for at, joint in left.joints { expect (joint - right.joints[at]).length() < 1e-6 }
 }
 
 type Some = Int where 1 <= it <= 300

@@ -1,14 +1,19 @@
 // What a sleeper can do, and how it's written.
 import unicode
 import ./flourish { Angle, Feet, Shape, Side, max_feet }
+import ./handwriting { Letter }
 import ./line { Line }
 
 // Habits multiply, so without a limit a few lines could outlast the audience.
 const max_movements = 10_000
 
-pub type Movement = draw(Shape, Feet) | kick(Angle) | snore
+pub type Movement =
+  | draw(Shape, Feet)
+  | write(forwards: Letter, backwards: Letter)  // the next letter, from each end of the words
+  | kick(Angle)
+  | snore
 
-type Verb = roll | coil | tuck | kick | snore
+type Verb = roll | coil | tuck | kick | mutter | snore
 
 pub fn read_feet(edit line: Line) -> Feet { line.amount("foot", "feet", 1, max_feet) }
 
@@ -22,6 +27,18 @@ fn read_side(edit line: Line) -> Side {
 
 fn read_angle(edit line: Line, side: Side) -> Angle {
   side.sign * line.amount("degree", "degrees", 0, 360)
+}
+
+fn read_muttering(edit line: Line) -> List<Movement> {
+  var letters = List<Letter>()
+  words = line.quote("some words")
+  for char in words.chars {
+    letter = Letter.of_char(char)
+      else fail line.mistake("No blanket can be bent into '{char}'. It does a to z, and spaces.")
+    letters.push(letter)
+  }
+
+  List.filled_by(letters.size, at => :write(letters[at], letters[letters.size - 1 - at]))
 }
 
 fn read_verb(edit line: Line, verb: Verb) -> List<Movement> {
@@ -40,6 +57,7 @@ fn read_verb(edit line: Line, verb: Verb) -> List<Movement> {
       side = read_side(edit line)
       [:kick(read_angle(edit line, side))]
     }
+    :mutter => read_muttering(edit line)
     :snore => [:snore]
   }
 }

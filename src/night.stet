@@ -1,6 +1,6 @@
 // Performs a script, and keeps a record of the thefts.
 import ./blanket { Blanket }
-import ./flourish { Flourish, Shape, Side }
+import ./flourish { Flourish, Shape, Side, writes_backwards }
 import ./script { Script, Turn }
 
 // The flourishes that were pulled right out, newest first, and then one that was only shortened.
@@ -37,6 +37,11 @@ fn take_turn(edit blanket: Blanket, turn: Turn, minute: Int) -> Theft? {
 
     match movement {
       :draw(shape, feet) => blanket.draw(turn.side, shape, feet)
+      :write(forwards, backwards) => {
+        is_backwards = writes_backwards(blanket.drawing(turn.side).facing)
+        letter = if is_backwards { backwards } else { forwards }
+        blanket.draw(turn.side, :letter(letter), letter.feet())
+      }
       :kick(degrees) => blanket.kick(turn.side, degrees)
       :snore => {}
     }

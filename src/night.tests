@@ -20,3 +20,8 @@ test "what's stolen can be stolen back" {
 test "nothing is taken from a sleeper who has nothing" {
   expect thefts("Bob: tuck 30\nAnn: tuck 500\nAnn: tuck 1").map(theft => theft.feet) == [30]
 }
+
+test "a word is stolen a letter at a time" {
+  expect thefts("Bob: mutter \"is\"\nAnn: tuck 99")[0].goods
+    == Goods { whole: [:letter(:s)], part: :letter(:i) }
+}

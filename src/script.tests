@@ -59,6 +59,8 @@ test "a mistake names its line" {
     ("until noon", "promised 'morning'"),
     ("end", "never began"),
     ("pace 0", "minutes from 1 to 480"),
+    ("Ann: mutter \"no!\"", "bent into '!'"),
+    ("Ann: mutter no", "double quotes"),
     ("blanket 5", "only one blanket"),
     ("sleepers A and B", "cannot be changed"),
     ("night \"Frost", "left open"),
@@ -121,7 +123,7 @@ const every_part = """
     Ann: fuss 3 times, coil left 9
   end
   until morning
-    Bob: roll 4 right 10, snore
+    Bob: roll 4 right 10, snore, mutter "oh no"
   end
   """
 

@@ -97,5 +97,5 @@ pub fn draw(laid: Layout) -> Html {
     """
 }
 
-expect Camera.showing([vec2(0.0, 0.0), vec2(76.2, 4.0)])
-  == Camera { scale: 10.0, focus: vec2(38.1, 2.0) }
+expect Camera.showing([vec2(0.0, 0.0), vec2(75.6, 4.0)])
+  == Camera { scale: 10.0, focus: vec2(37.8, 2.0) }
