@@ -132,7 +132,7 @@ fn slack_links(feet: Size) -> List<F64> {
   })
 }
 
-// One end of the blanket. A sleeper who `is_wound` is at the centre of a spiral.
+// One end of the blanket. A sleeper who `is_wound` is at the centre of a spiral or a rosette.
 pub data End { at: Point, outward: Point, is_wound: Bool }
 
 // `joints` has the ends of all the links, from the left sleeper to the right one.
@@ -143,8 +143,9 @@ pub fn Layout.end(self, side: Side) -> End {
 }
 
 fn End.new(at: Point, neighbour: Point, flourishes: [Flourish]) -> End {
-  is_wound = flourishes.last() is some(newest) and can_hold_sleeper(newest)
-  End { at, outward: at - neighbour, is_wound }
+  is_in_spiral = flourishes.last() is some(newest) and can_hold_sleeper(newest)
+  is_in_rosette = flourishes.last_items(3).count(each => each.shape == :tuck) == 3
+  End { at, outward: at - neighbour, is_wound: is_in_spiral or is_in_rosette }
 }
 
 pub fn lay_out(blanket: Blanket) -> Layout {

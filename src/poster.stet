@@ -1,7 +1,6 @@
 // Puts the poster together. It's 1,000 units wide.
 import markup
 import ./ink { black, paper, red }
-import ./layout
 import ./night
 import ./script { Script }
 import ./stage
@@ -28,7 +27,7 @@ pub fn print(script: Script) -> Text uses nothing {
     <title>The Great Blanket Act</title>
     {border(height)}
     {ink.plain_line("POSITIVELY FOR ONE NIGHT ONLY, AS EVERY NIGHT", 72.0, 18.0, 860.0)}
-    {stage.draw(layout.lay_out(dawn.blanket))}
+    {stage.draw(dawn.blanket)}
     </svg>
 
     """

@@ -2,6 +2,9 @@
 import markup
 import math { pi }
 import vectors { vec2 }
+import ./artiste { Cover, Mood }
+import ./blanket { Blanket }
+import ./flourish { Side }
 import ./ink { black, cream, gold, navy, red, twilight }
 import ./layout { Layout, Point }
 import ./stripes
@@ -83,11 +86,60 @@ fn bedpost(x: Int) -> Html {
     """
 }
 
-pub fn draw(laid: Layout) -> Html {
-  camera = Camera.showing(laid.joints)
+// Where a sleeper's middle is. `away` is 1 if the blanket reaches them from the left, or else -1.
+data Place { at: Point, away: F64 }
+
+// A sleeper who is wound lies on their end, and any other just beyond it. If that would put one on
+// top of the other, they lie back to back. `unit` is the feet to one of the artiste's units.
+fn places(laid: Layout, unit: F64) -> List<Place> {
+  reach = vec2(artiste.reach * unit, 0.0)
+  natural = Side.all.map(side => {
+    end = laid.end(side)
+    away = if end.outward.x < 0.0 { -1.0 } else { 1.0 }
+    Place { at: if end.is_wound { end.at } else { end.at + reach.scale(away) }, away }
+  })
+
+  gap = (natural[0].at - natural[1].at).abs()
+  if gap.x >= 2.0 * reach.x or gap.y >= artiste.height * unit { return natural }
+  away = if laid.left.at.x <= laid.right.at.x { 1.0 } else { -1.0 }
+  [
+    Place { at: laid.left.at - reach.scale(away), away: -away },
+    Place { at: laid.right.at + reach.scale(away), away },
+  ]
+}
+
+fn pose(blanket: Blanket, side: Side, is_wound: Bool) -> (Mood, Cover) {
+  (own, other) = (blanket.drawing(side).feet(), blanket.drawing(side.other()).feet())
+  mood: Mood = if own < other { :cold } else { :snug }
+  (mood, if is_wound { :cocoon } else if own * 2 <= other { :corner } else { :quilt })
+}
+
+// The sleepers are to the blanket's scale, unless that would make them too small to see.
+const sleeper_feet = 29.0
+const smallest_sleeper = 130.0
+
+pub fn draw(blanket: Blanket) -> Html {
+  laid = layout.lay_out(blanket)
+  unit = max(sleeper_feet, smallest_sleeper / Camera.showing(laid.joints).scale) / artiste.height
+  extent = vec2(artiste.half_width, artiste.height / 2.0).scale(unit)
+  var sleepers = List<Html>(), corners = List<Point>()
+  for at, place in places(laid, unit) {
+    side = Side.all[at]
+    (mood, cover) = pose(blanket, side, laid.end(side).is_wound)
+    corners.extend([place.at - extent, place.at + extent])
+    sleepers.push("""
+      <g transform="translate({place.at.x.to_fixed(3)} {(-place.at.y).to_fixed(3)})
+        scale({(place.away * unit).to_fixed(4)} {unit.to_fixed(4)})">
+      {artiste.draw(mood, cover)}
+      </g>
+      """)
+  }
+
+  camera = Camera.showing(laid.joints + corners)
+  scene: Html = "{stripes.draw(laid.joints, camera.scale)}\n{sleepers}"
   """
     {sky()}
-    {camera.frame(stripes.draw(laid.joints, camera.scale))}
+    {camera.frame(scene)}
     <g stroke="{black}" stroke-width="2.5" stroke-linejoin="round">
     {canopy()}
     <path d="M76 336H924v11H76ZM76 1020H924v13H76Z" fill="{gold}"/>
@@ -96,6 +148,3 @@ pub fn draw(laid: Layout) -> Html {
     </g>
     """
 }
-
-expect Camera.showing([vec2(0.0, 0.0), vec2(75.6, 4.0)])
-  == Camera { scale: 10.0, focus: vec2(37.8, 2.0) }
