@@ -1,6 +1,8 @@
 // Puts the poster together. It's 1,000 units wide.
 import markup
-import ./ink { black, paper, red }
+import unicode
+import ./headline { Placing }
+import ./ink { black, cream, gold, navy, paper, red }
 import ./night
 import ./script { Script }
 import ./stage
@@ -17,16 +19,41 @@ fn border(height: Int) -> Html {
     """
 }
 
+fn masthead(title: Str) -> Html {
+  var stars = List<Html>()
+  for side in [-1.0, 1.0] {
+    for (x, y, radius) in [(250.0, 104.0, 11.0), (312.0, 106.0, 17.0), (394.0, 108.0, 27.0)] {
+      stars.push(ink.star(500.0 + side * x + 2.0, y + 2.0, radius, black))
+      stars.push(ink.star(500.0 + side * x, y, radius, gold))
+    }
+  }
+
+  upper = Placing { baseline: 108.0, size: 50.0, room: 500.0, finish: :midnight, arch: 1900.0 }
+  lower = Placing { baseline: 226.0, size: 92.0, room: 820.0, finish: :scarlet, arch: 1800.0 }
+  """
+    {stars}
+    {headline.set("THE GREAT", upper)}
+    {headline.set("BLANKET ACT", lower)}
+    {ink.plain_line("FOR ONE NIGHT ONLY, AS EVERY NIGHT", 274.0, 16.0, 480.0)}
+    <g stroke="{black}" stroke-width="2" fill="{navy}">
+    <path d="M190 297H128l16 16-16 16H190ZM810 297H872l-16 16 16 16H810Z" fill="{red}"/>
+    <rect x="170" y="288" width="660" height="35"/>
+    </g>
+    {ink.plain_line(unicode.upper(title), 313.0, 22.0, 630.0, cream)}
+    """
+}
+
 // This can't reach a clock, a file or a random number, so a script always gives the same poster.
 pub fn print(script: Script) -> Text uses nothing {
   dawn = night.perform(script)
+  title = script.title else "{script.sleepers.left} and {script.sleepers.right}"
   height = 1500
   svg: Html = """
     <svg xmlns="http://www.w3.org/2000/svg" viewBox="0 0 1000 {height}"
       font-family="{ink.typeface}">
-    <title>The Great Blanket Act</title>
+    <title>The Great Blanket Act: {title}</title>
     {border(height)}
-    {ink.plain_line("POSITIVELY FOR ONE NIGHT ONLY, AS EVERY NIGHT", 72.0, 18.0, 860.0)}
+    {masthead(title)}
     {stage.draw(dawn.blanket)}
     </svg>
 
