@@ -9,8 +9,8 @@ pub table Finish | face: Str | rim: Str  | shadow: Str {
   frosted        | "#7fbfe0" | "#f4fbff" | ink.navy
 }
 
-// `size` is the capitals' height, unless the line would then be wider than `room`. `arch` is the
-// radius of the curve that they stand on.
+// `size` is the capitals' height, and they're narrowed if they need to be to fit `room`. `arch` is
+// the radius of the curve that they stand on.
 pub data Placing { baseline: F64, size: F64, room: F64, finish: Finish, arch: F64? = none }
 
 const letter_gap = 13
@@ -64,7 +64,8 @@ pub fn set(words: Str, placing: Placing) -> Html {
 
     placed.push("""
       <g transform="translate({(500.0 + x).to_fixed(1)} {(placing.baseline + drop).to_fixed(1)})
-        rotate({tilt.to_fixed(2)}) scale({scale.to_fixed(3)}) translate({-half} -100)">
+        rotate({tilt.to_fixed(2)}) scale({scale.to_fixed(3)} {placing.size / 100.0})
+        translate({-half} -100)">
       {inked(letter, placing.finish, position)}
       </g>
       """)
@@ -74,9 +75,9 @@ pub fn set(words: Str, placing: Placing) -> Html {
   "<g role='img' aria-label='{words}' stroke-linejoin='round'>{placed}</g>\n"
 }
 
-test "a line is centred, and shrinks to fit its room" {
+test "a line is centred, and narrows to fit its room" {
   placing = Placing { baseline: 0.0, size: 100.0, room: 50.5, finish: :scarlet }
   (one, two) = (set("I", placing), set("II", placing))
-  expect one.text().contains("translate(500.0 0.0)") and one.text().contains("scale(1.000)")
-  expect two.text().contains("scale(0.500)")
+  expect one.text().contains("translate(500.0 0.0)") and one.text().contains("scale(1.000 1)")
+  expect two.text().contains("scale(0.500 1)")
 }

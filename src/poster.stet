@@ -1,6 +1,7 @@
 // Puts the poster together. It's 1,000 units wide.
 import markup
 import unicode
+import ./billing
 import ./headline { Placing }
 import ./ink { black, cream, gold, navy, paper, red }
 import ./night
@@ -47,7 +48,7 @@ fn masthead(title: Str) -> Html {
 pub fn print(script: Script) -> Text uses nothing {
   dawn = night.perform(script)
   title = script.title else "{script.sleepers.left} and {script.sleepers.right}"
-  height = 1500
+  height = 1550
   svg: Html = """
     <svg xmlns="http://www.w3.org/2000/svg" viewBox="0 0 1000 {height}"
       font-family="{ink.typeface}">
@@ -55,6 +56,7 @@ pub fn print(script: Script) -> Text uses nothing {
     {border(height)}
     {masthead(title)}
     {stage.draw(dawn.blanket)}
+    {billing.draw(dawn.blanket, script.sleepers)}
     </svg>
 
     """

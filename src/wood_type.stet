@@ -1,5 +1,5 @@
 // The shapes of the ornamental capitals: a Tuscan, with forked serifs and spurs at the waist. Each
-// is 100 high, with y down. Only the letters that a bill needs have been cut.
+// is 100 high, with y down. No bill needs a J or an X, so those haven't been cut.
 
 pub type Part =
   | stem(Int)   // a thick upright with both its serifs and a jewel, centred on this x
@@ -41,6 +41,7 @@ const middle_arm: Part = :cut("M30 45H46Q53 45 54 34H61V66H54Q53 55 46 55H30Z")
 const low_arm: Part = :cut("M30 100H80V66H72Q69 90 54 90H30Z")
 const lobe: Part = :cut("M30 0H50C92 0 92 55 50 55H30V46H44C62 46 62 9 44 9H30Z")
 const leg: Part = :cut("M44 50H58Q78 54 79 78Q80 92 90 90V98Q54 110 54 78Q54 55 44 55Z")
+const tail: Part = :cut("M38 80Q56 72 66 94Q72 106 88 102Q82 118 64 114Q48 110 46 92Z")
 const thin_upright: Part = :cut("M11 6H21V94H11Z")
 
 const cup: Part =
@@ -94,6 +95,7 @@ pub fn capital(char: Char) -> Capital {
     ])
     'O' => Capital(90, [bow, right_bow, :jewel(19), :jewel(71)])
     'P' => Capital(82, [:stem(22), lobe])
+    'Q' => Capital(90, [bow, right_bow, tail, :jewel(19), :jewel(71)])
     'R' => Capital(90, [:stem(22), lobe, leg])
     'S' => Capital(74, [serpent, :jewel(38)])
     'T' => Capital(86, [:stem(43), :cut("M0 0H30L43 6 56 0H86V34H78Q77 10 64 10H22Q9 10 8 34H0Z")])
@@ -112,6 +114,10 @@ pub fn capital(char: Char) -> Capital {
       :crown(22),
       :tip(76),
       :base(47),
+    ])
+    'Z' => Capital(74, [
+      :cut("M4 0H72V8L30 90H48Q63 90 66 66H74V100H0V92L42 10H28Q14 10 12 31H4Z"),
+      :jewel(36),
     ])
     else => panic("every letter of the billing has been cut")
   }
