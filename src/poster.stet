@@ -1,4 +1,4 @@
-// Puts the poster together. It's 1,000 units wide.
+// Puts the poster together. It's 1,000 units wide, and as long as its small print makes it.
 import markup
 import unicode
 import ./billing
@@ -6,6 +6,7 @@ import ./headline { Placing }
 import ./ink { black, cream, gold, navy, paper, red }
 import ./night
 import ./script { Script }
+import ./small_print
 import ./stage
 
 fn border(height: Int) -> Html {
@@ -48,7 +49,8 @@ fn masthead(title: Str) -> Html {
 pub fn print(script: Script) -> Text uses nothing {
   dawn = night.perform(script)
   title = script.title else "{script.sleepers.left} and {script.sleepers.right}"
-  height = 1550
+  thefts = small_print.draw(dawn, script.sleepers, 1526)
+  height = thefts.bottom + 56
   svg: Html = """
     <svg xmlns="http://www.w3.org/2000/svg" viewBox="0 0 1000 {height}"
       font-family="{ink.typeface}">
@@ -57,6 +59,7 @@ pub fn print(script: Script) -> Text uses nothing {
     {masthead(title)}
     {stage.draw(dawn.blanket)}
     {billing.draw(dawn.blanket, script.sleepers)}
+    {thefts.svg}
     </svg>
 
     """

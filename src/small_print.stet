@@ -1,0 +1,107 @@
+// Reports the night's thefts, without comment.
+import markup
+import unicode
+import unicode/wrapping
+import ./flourish { Shape }
+import ./ink
+import ./night { Dawn, Goods, Theft }
+import ./schedule { clock_time }
+import ./script { Sleepers }
+
+table noun(shape: Shape) -> Str {
+  :roll(_, _)     => "roll"
+  :coil(_)        => "coil"
+  :tuck           => "tuck"
+  :letter(:space) => "pause"
+  :letter(_)      => "letter"
+}
+
+// More letters than this are counted and not spelled.
+const most_letters_named = 12
+
+// Names one or more shapes that have the same noun.
+fn named(shapes: [Shape]) -> Text {
+  var letters = List<Text>()
+  for shape in shapes {
+    if shape is :letter(letter) and letter != :space { letters.push(letter.name.upper_ascii()) }
+  }
+
+  if letters.size == 1 { return "the letter {letters[0]}" }
+  if 1 < letters.size <= most_letters_named { return "the letters {letters.join(", ")}" }
+  kind = noun(shapes[0])
+  if shapes.size == 1 { "a {kind}" } else { "{shapes.size} {kind}s" }
+}
+
+fn inventory(goods: Goods) -> Text {
+  var by_noun = Map<Text, List<Shape>>()
+  for shape in goods.whole { by_noun.get_or_insert(noun(shape), []).push(shape) }
+  var items = by_noun.map((_, shapes) => named(shapes))
+  if goods.part is some(shape) { items.push("part of {named([shape])}") }
+  last = items.pop() else panic("a theft takes something")
+  if items.is_empty() { last } else { "{items.join(", ")} and {last}" }
+}
+
+fn in_feet(feet: Int) -> Text { "{feet.with_commas()} ft" }
+
+fn report(theft: Theft, sleepers: Sleepers) -> Text {
+  (thief, victim) = (sleepers.name(theft.thief), sleepers.name(theft.thief.other()))
+  "{thief} took {in_feet(theft.feet)} from {victim}: {inventory(theft.goods)}."
+}
+
+fn reckoning(dawn: Dawn, sleepers: Sleepers) -> Text {
+  blanket = dawn.blanket
+  "At dawn: {sleepers.left}, {in_feet(blanket.left.feet())}. "
+    + "{sleepers.right}, {in_feet(blanket.right.feet())}. "
+    + "Slack, {in_feet(blanket.slack)}. In all, {in_feet(blanket.length)}, as at bedtime."
+}
+
+const row_height = 16
+const row_characters = 62.0
+const column_width = 430
+
+// Some print, and the y that it reaches down to.
+pub data Passage { svg: Html, bottom: Int }
+
+fn rows(sentence: Str) -> List<Text> {
+  wrapping.at_spaces(sentence, row_characters, word => F64(unicode.display_width(word)))
+}
+
+fn column(thefts: [Theft], sleepers: Sleepers, x: Int, top: Int) -> Passage {
+  var svg: Html = "", y = top
+  for theft in thefts {
+    time = clock_time(theft.minute)
+    svg.add("<text x='{x + 66}' y='{y + row_height}' text-anchor='end'>{time}</text>")
+    for row in rows(report(theft, sleepers)) {
+      y += row_height
+      svg.add("<text x='{x + 76}' y='{y}'>{row}</text>\n")
+    }
+  }
+
+  Passage { svg, bottom: y }
+}
+
+// No theft is left out, so this takes as much of the poster below `top` as it needs.
+pub fn draw(dawn: Dawn, sleepers: Sleepers, top: Int) -> Passage {
+  var list: Html = "", bottom = top + 10 + row_height
+  if dawn.thefts.is_empty() {
+    list = "<text x='500' y='{bottom}' text-anchor='middle'>None.</text>"
+  } else {
+    columns = dawn.thefts.chunks(dawn.thefts.size.ceil_div(2)).list()
+    for at, thefts in columns {
+      x = 500 - columns.size * column_width / 2 + at * column_width
+      passage = column(thefts, sleepers, x, top + 10)
+      list.add(passage.svg)
+      bottom = max(bottom, passage.bottom)
+    }
+  }
+
+  bottom += 26
+  svg: Html = """
+    <path d="M70 {top - 4}H375M625 {top - 4}H930" stroke="{ink.black}"/>
+    {ink.plain_line("THE NIGHT’S THEFTS", F64(top), 14.0, 240.0, ink.red)}
+    <g id="thefts" font-size="12.5" fill="{ink.black}">
+    {list}</g>
+    {ink.plain_line(reckoning(dawn, sleepers), F64(bottom), 13.0, 880.0)}
+    """
+  Passage { svg, bottom }
+}

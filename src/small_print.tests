@@ -1,0 +1,28 @@
+const sleepers = Sleepers { left: "Ann", right: "Bob" }
+
+fn printed(turns: Str) -> Passage {
+  draw(night.perform(script.parse("sleepers Ann and Bob\nblanket 1000\n{turns}")), sleepers, 0)
+}
+
+test "stolen goods are listed by kind" {
+  expect inventory(Goods { whole: [], part: :coil(:left) }) == "part of a coil"
+  expect inventory(Goods { whole: [:tuck, :roll(0, 1), :tuck], part: :letter(:y) })
+    == "2 tucks, a roll and part of the letter Y"
+  expect inventory(Goods { whole: [:letter(:o), :letter(:n), :letter(:space)], part: none })
+    == "the letters O, N and a pause"
+  expect inventory(Goods { whole: List.filled(13, Shape.letter(:z)), part: none }) == "13 letters"
+}
+
+test "an honest night has nothing to report" {
+  passage = printed("Ann: tuck 10\nBob: tuck 20")
+  expect passage.svg.text().contains(">None.<")
+  expect passage.svg.text().contains("Ann, 10 ft. Bob, 20 ft. Slack, 970 ft. In all, 1,000 ft")
+}
+
+test "every theft is printed, however many there are" {
+  passage = printed("pace 1\nAnn: tuck 1000\nuntil morning\nBob: roll 7\nAnn: tuck 7\nend")
+  text = passage.svg.text()
+  expect text.count(" took 7 ft ") == 479 and text.count("Ann took 7 ft from Bob: a roll.") == 239
+  expect text.contains(">10.01 p.m.<") and text.contains(">5.59 a.m.<")
+  expect passage.bottom > 240 * row_height
+}
