@@ -7,12 +7,12 @@ import ./headline { Finish, Placing }
 import ./ink
 import ./script { Sleepers }
 
-table Top   | preamble: Str                  | upper: Str       | lower: Str  | finish: Finish {
-  icicle    | "under a single corner"        | "THE HUMAN"      | "ICICLE"    | :frosted
-  shiver    | "at great personal cost"       | "THE INCREDIBLE" | "SHIVER"    | :midnight
-  martyr    | "very nearly warm"             | "THE SILENT"     | "MARTYR"    | :midnight
-  fair_draw | "never before seen in any bed" | "A PERFECTLY"    | "FAIR DRAW" | :midnight
-  statues   | "without disturbing a stripe"  | "THE LIVING"     | "STATUES"   | :midnight
+table Top   | preamble: Str                   | upper: Str       | lower: Str  | finish: Finish {
+  icicle    | "under a single corner"         | "THE HUMAN"      | "ICICLE"    | :frosted
+  shiver    | "at great personal cost"        | "THE INCREDIBLE" | "SHIVER"    | :midnight
+  martyr    | "very nearly warm"              | "THE SILENT"     | "MARTYR"    | :midnight
+  fair_draw | "for the first time in any bed" | "A PERFECTLY"    | "FAIR DRAW" | :midnight
+  statues   | "without disturbing a stripe"   | "THE LIVING"     | "STATUES"   | :midnight
 }
 
 fn warmer_side(blanket: Blanket) -> Side {
@@ -64,7 +64,7 @@ fn Bill.new(blanket: Blanket, sleepers: Sleepers) -> Bill {
   warmer = unicode.upper(sleepers.name(side))
   colder = unicode.upper(sleepers.name(side.other()))
   if top is :fair_draw | :statues {
-    opening = "{warmer} and {colder} as"
+    opening = "{warmer} and {colder},"
     return Bill { opening, title: "THE EQUILIBRISTS", bridge: "present, {top.preamble},", top }
   }
 

@@ -15,19 +15,20 @@ pub data Placing { baseline: F64, size: F64, room: F64, finish: Finish, arch: F6
 
 const letter_gap = 13
 
-fn icicles(width: Int, position: Int) -> Text {
-  [3, 5, 7]
-    .map(tenths => {
-      drop = 19 + (position * 5 + tenths * 7) % 17
-      "M{width * tenths / 10 - 4} 93l4 {drop} 4-{drop}z"
-    })
-    .join("")
+// Their lengths vary with the letter's position in its line.
+fn icicles(width: Int, position: Int) -> Html {
+  outlines = List.filled_by(3, at => {
+    drop = 22 + (position * 5 + at * 12) % 19
+    "M{width * 11 / 20 - 19 + 13 * at} 94l4 {drop} 4-{drop}z"
+  })
+
+  "<path d='{outlines.join("")}' fill='#e4f5ff' stroke='{ink.navy}' stroke-width='1.2'/>"
 }
 
 // The parts overlap, so each layer of ink goes on all of them before the next.
 fn inked(letter: Capital, finish: Finish, position: Int) -> Html {
-  var outlines = letter.parts.filter_map(part => part.outline())
-  if finish == :frosted { outlines.push(icicles(letter.width, position)) }
+  outlines = letter.parts.filter_map(part => part.outline())
+  frost: Html = if finish == :frosted { icicles(letter.width, position) } else { "" }
   var body = List<Html>(), jewels = List<Html>()
   for outline in outlines { body.push("<path d='{outline}'/>") }
   for part in letter.parts {
@@ -40,6 +41,7 @@ fn inked(letter: Capital, finish: Finish, position: Int) -> Html {
   """
     <g fill="{finish.shadow}" stroke="{finish.shadow}" stroke-width="8">
     <g transform="translate(3.5 4)">{body}</g>{body}</g>
+    {frost}
     <g fill="{finish.face}" stroke="{finish.rim}" stroke-width="4.5">{body}</g>
     <g fill="{finish.face}" stroke="{finish.face}" stroke-width=".5">{body}</g>
     <g fill="{ink.cream}">{jewels}</g>

@@ -16,6 +16,11 @@ table noun(shape: Shape) -> Str {
   :letter(_)      => "letter"
 }
 
+fn listed(take items: List<Text>) -> Text {
+  last = items.pop() else panic("a theft takes something")
+  if items.is_empty() { last } else { "{items.join(", ")} and {last}" }
+}
+
 // More letters than this are counted and not spelled.
 const most_letters_named = 12
 
@@ -27,7 +32,7 @@ fn named(shapes: [Shape]) -> Text {
   }
 
   if letters.size == 1 { return "the letter {letters[0]}" }
-  if 1 < letters.size <= most_letters_named { return "the letters {letters.join(", ")}" }
+  if 1 < letters.size <= most_letters_named { return "the letters {listed(letters)}" }
   kind = noun(shapes[0])
   if shapes.size == 1 { "a {kind}" } else { "{shapes.size} {kind}s" }
 }
@@ -37,8 +42,7 @@ fn inventory(goods: Goods) -> Text {
   for shape in goods.whole { by_noun.get_or_insert(noun(shape), []).push(shape) }
   var items = by_noun.map((_, shapes) => named(shapes))
   if goods.part is some(shape) { items.push("part of {named([shape])}") }
-  last = items.pop() else panic("a theft takes something")
-  if items.is_empty() { last } else { "{items.join(", ")} and {last}" }
+  listed(items)
 }
 
 fn in_feet(feet: Int) -> Text { "{feet.with_commas()} ft" }

@@ -9,7 +9,7 @@ test "stolen goods are listed by kind" {
   expect inventory(Goods { whole: [:tuck, :roll(0, 1), :tuck], part: :letter(:y) })
     == "2 tucks, a roll and part of the letter Y"
   expect inventory(Goods { whole: [:letter(:o), :letter(:n), :letter(:space)], part: none })
-    == "the letters O, N and a pause"
+    == "the letters O and N and a pause"
   expect inventory(Goods { whole: List.filled(13, Shape.letter(:z)), part: none }) == "13 letters"
 }
 
