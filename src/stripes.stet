@@ -12,7 +12,7 @@ fn path_through(joints: [Point]) -> Text {
 // `scale` is the poster's units to a foot. From very far away, the blanket is drawn wider than it
 // is, so that it still shows.
 pub fn draw(joints: [Point], scale: F64) -> Html {
-  width = max(blanket_width, 1.2 / scale)
+  width = max(blanket_width, 2.0 / scale)
 
   // Each stripe has its own hem, so that the blanket passes over itself where it crosses. It runs
   // one link under the next stripe, which leaves no gap at a sharp turn.
@@ -24,10 +24,13 @@ pub fn draw(joints: [Point], scale: F64) -> Html {
     stripes.push("<path d='{path}' stroke='{colour}'/>\n")
   }
 
+  // A plain lining lies under the stripes, and shows when they're too fine to.
   """
     <g fill="none" stroke="{ink.black}" stroke-linejoin="round">
-    <path id="blanket" d="{path_through(joints)}" stroke-width="{width.to_fixed(2)}"
-      opacity=".5" transform="translate(.35 .45)"/>
+    <use href="#blanket" x=".35" y=".45" opacity=".5" stroke-width="{width.to_fixed(2)}"/>
+    <g stroke="{ink.cream}" stroke-width="{(width * 0.8).to_fixed(2)}">
+    <path id="blanket" d="{path_through(joints)}"/>
+    </g>
     <g id="stripes" stroke-width="{(width * 0.8).to_fixed(2)}">
     {stripes}</g>
     </g>
