@@ -4,6 +4,7 @@
 - **Must the turns alternate?** We let one sleeper take several in a row, since the other may be fast asleep.
 - **What if the other's drawing runs out too?** The movement gets what there is, and the rest of it isn't drawn. That's no mistake in the script: it's how most nights end.
 - **When is morning?** At six, eight hours after bedtime. A script with more turns than fit is refused, rather than cut short.
+- **May there be limits?** The spec gives none. We stop at 100,000 feet, a poster of about 35 MB, and 10,000 movements in a turn, since habits multiply.
 
 ## Rules that must always hold
 1. The blanket always keeps its length: the slack and the two drawings add up to it, and so does the blanket on the poster.
@@ -12,3 +13,16 @@
 4. The poster tells the truth: every theft is in the small print, and a draw is only billed as fair if it's exact.
 5. The same script gives the same poster.
 6. Every script ends in a poster, or in an announcement that names the line at fault.
+
+## Other rules that a user would notice
+- A robbed roll or letter stops short, and a robbed tuck or coil is pulled tighter. A sleeper who loses a whole flourish faces as they did when they began it.
+- Only kicks and bent rolls change the way that a sleeper faces.
+- A sleeper who faces left writes from the last letter to the first, so that it reads properly. They lose the first letters first.
+- Slack that's left at dawn lies folded between the two drawings, and moves them apart.
+- All that one turn takes is one theft. The poster grows longer to list them all.
+- The colder sleeper tops the bill: THE HUMAN ICICLE with nothing, THE INCREDIBLE SHIVER with up to half of the other's share, and THE SILENT MARTYR with more. If neither draws, they're THE LIVING STATUES. The warmer is billed by what most of their blanket went on.
+- `until morning` may stop partway through a round. A turn counts if it begins before six.
+- `sleepers`, `blanket` and `pace` come before the first turn. The last `pace` wins, but a second title, pair of sleepers or blanket is a mistake.
+- Capitals make no difference to a name or a word. A sleeper's name may have several words, but not "and".
+- Only the first mistake is announced, and no poster is written. An unclosed or overlong repeat is blamed on its first line.
+- A poster is never saved over the script that's named on the command line.

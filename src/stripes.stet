@@ -5,14 +5,17 @@ import ./layout { Point, blanket_width, links_per_foot }
 
 const colours: List<Text> = [ink.red, ink.cream, ink.red, ink.cream, ink.gold, ink.cream]
 
+// A repeated flourish is rounded the same way each time. With four places, that can add up to most
+// of a foot in the longest blanket.
 fn path_through(joints: [Point]) -> Text {
-  "M" + joints.map(joint => "{joint.x.to_fixed(3)},{(-joint.y).to_fixed(3)}").join(" ")
+  "M" + joints.map(joint => "{joint.x.to_fixed(6)},{(-joint.y).to_fixed(6)}").join(" ")
 }
 
 // `scale` is the poster's units to a foot. From very far away, the blanket is drawn wider than it
 // is, so that it still shows.
 pub fn draw(joints: [Point], scale: F64) -> Html {
   width = max(blanket_width, 2.0 / scale)
+  has_hems = scale > 2.0  // From further away, they would blot out the colours.
 
   // Each stripe has its own hem, so that the blanket passes over itself where it crosses. It runs
   // one link under the next stripe, which leaves no gap at a sharp turn.
@@ -20,7 +23,10 @@ pub fn draw(joints: [Point], scale: F64) -> Html {
   for foot in 0..(joints.size - 1) / links_per_foot {
     path = path_through(joints[foot * links_per_foot..].first_items(links_per_foot + 2))
     colour = colours[foot % colours.size]
-    stripes.push("<path d='{path}' stroke-width='{width.to_fixed(2)}'/>")
+    if has_hems {
+      stripes.push("<path d='{path}' stroke-width='{width.to_fixed(2)}'/>")
+    }
+
     stripes.push("<path d='{path}' stroke='{colour}'/>\n")
   }
 
