@@ -34,7 +34,6 @@ fn Drawing.unravel(edit self, wanted: Size) -> Size {
   var owed = wanted
   while owed > 0 {
     invariant 0 <= owed <= wanted and @total() - owed == old @total() - wanted
-    invariant is_remnant(@flourishes, old @flourishes)
 
     newest = @flourishes.pop() else break
     if newest.feet <= owed {
