@@ -3,6 +3,7 @@ import unicode
 import ./flourish { Angle, Feet, Shape, Side, max_feet }
 import ./handwriting { Letter }
 import ./line { Line }
+import ./routine { Routine, Step }
 
 // Habits multiply, so without a limit a few lines could outlast the audience.
 const max_movements = 10_000
@@ -62,9 +63,9 @@ fn read_verb(edit line: Line, verb: Verb) -> List<Movement> {
   }
 }
 
-// The habits that have been formed so far, each written out in full. A habit can only use earlier
-// ones, so none goes on for ever.
-pub type Habits { by_name: Map<Text, List<Movement>> }
+// The habits that have been formed so far. A habit can only use earlier ones, so none goes on for
+// ever. They aren't written out until a turn uses them, since a script may have any number.
+pub type Habits { by_name: Map<Text, Routine> }
 
 pub fn Habits.new() -> Habits { Habits { by_name: Map() } }
 
@@ -81,13 +82,13 @@ pub fn Habits.form(edit self, name: Str, edit line: Line) {
     fail line.mistake("'{name}' is in the repertoire already, and old habits cannot be changed.")
   }
 
-  @by_name[key] = read_movements(edit line, self)
+  @by_name[key] = read_routine(edit line, self)
 }
 
-fn read_movement(edit line: Line, habits: Habits) -> List<Movement> {
+fn read_movement(edit line: Line, habits: Habits) -> Routine {
   word = line.word("a movement")
   key = unicode.name_key(word)
-  if Verb.from_name(key) is some(verb) { return read_verb(edit line, verb) }
+  if Verb.from_name(key) is some(verb) { return Routine.of(read_verb(edit line, verb)) }
   if habits.by_name.get(key) is some(habit) { return habit }
 
   known = Verb.all.map(verb => "{verb.name}") + habits.by_name.keys()
@@ -98,17 +99,18 @@ fn read_movement(edit line: Line, habits: Habits) -> List<Movement> {
 
 // Reads the rest of a line: movements and habits with commas between them, each perhaps followed
 // by a number of times.
-pub fn read_movements(edit line: Line, habits: Habits) -> List<Movement> {
-  var movements = List<Movement>()
+pub fn read_routine(edit line: Line, habits: Habits) -> Routine {
+  var steps = List<Step>(), size = 0
   loop {
     once = read_movement(edit line, habits)
     times = line.times(max_movements)
-    if movements.size + once.size * times > max_movements {
+    size += once.size * times
+    if size > max_movements {
       fail line.mistake("The doctor forbids more than {max_movements} movements in one turn.")
     }
 
-    for _ in 0..times { movements.extend(once) }
-    if line.is_finished() { return movements }
+    steps.push(Step { routine: once, times })
+    if line.is_finished() { return Routine.series(steps) }
     if line.eat("until") {
       fail line.mistake("'until morning' goes on the line above the turns, and 'end' below them.")
     }

@@ -3,7 +3,7 @@
 import unicode
 import ./flourish { Feet, Side }
 import ./line { Line }
-import ./movement { Habits, Movement, read_feet, read_movements }
+import ./movement { Habits, Movement, read_feet, read_routine }
 import ./ringmaster { Mistake }
 import ./schedule { Pace, Schedule, night_minutes }
 
@@ -64,7 +64,7 @@ fn Reader.read_turn(edit self, edit line: Line, name: Str) {
   )
 
   @schedule.add(line, @turns.size)
-  @turns.push(Turn { side, movements: read_movements(edit line, @habits) })
+  @turns.push(Turn { side, movements: read_routine(edit line, @habits).written_out() })
 }
 
 fn settled_twice(line: Line, what: Str) -> Mistake {

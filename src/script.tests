@@ -90,6 +90,38 @@ test "a habit can be repeated, and can use earlier habits" {
   expect_mistake("habit a: snore 101 times\nhabit b: a 100 times", 2, "doctor forbids")
 }
 
+table Count | times: Int {
+  once      | 1
+  twice     | 2
+  often     | 100
+}
+
+// Each item of a habit picks an earlier habit, and says how many times.
+type Items = List<(u8, Count)> where 1 <= it.size <= 3
+type Repertoire = List<Items> where it.size <= 6
+
+test "habits match a model that writes each one out in full" (habits: Repertoire) {
+  var source = "{bed}habit h0: kick left 1\nhabit h1: mutter \"no\"\n"
+  var model: List<List<Movement>> = [[:kick(1)], [:write(:n, :o), :write(:o, :n)]]
+  for items in habits {
+    picks = items.map(((pick, count)) => (Int(pick) % model.size, count.times))
+    written = picks.map(((at, times)) => "h{at} {times} times").join(", ")
+    source.add("habit h{model.size}: {written}\n")
+    if picks.sum(((at, times)) => model[at].size * times) > 10_000 {
+      expect_mistake(source, model.size + 3, "doctor forbids")
+      return
+    }
+
+    var whole = List<Movement>()
+    for (at, times) in picks {
+      for _ in 0..times { whole.extend(model[at]) }
+    }
+
+    expect parse("{source}Ann: h{model.size}").turns[0].movements == whole
+    model.push(whole)
+  }
+}
+
 test "a sleeper may be named after a word of the language" {
   script = parse("sleepers Habit and End\nblanket 5\nEnd: snore\nHabit: snore")
   expect script.turns.map(turn => turn.side) == [:right, :left]

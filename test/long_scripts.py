@@ -1,0 +1,63 @@
+#!/usr/bin/env python3
+"""Checks that long scripts end in a poster or an announcement, in modest time and memory."""
+import os
+import subprocess
+import sys
+
+BED = "sleepers A and B\nblanket 100000\npace 1\n"
+MANY = 10_000  # the most movements in a turn
+LONG = 1_000_000
+
+
+def lines(count, line):
+    return "".join(line(at) + "\n" for at in range(count))
+
+
+def check(name, script, fault=None, megabytes=200):
+    """Expects a poster, or else an announcement that blames the line numbered `fault`."""
+    with open("night", "w", encoding="utf-8") as night:
+        night.write(script)
+    with open("poster", "wb") as poster, open("announcement", "wb") as announcement:
+        child = subprocess.Popen([os.environ["PROGRAM"], "night"], stdout=poster, stderr=announcement)
+    _, status, usage = os.wait4(child.pid, 0)
+
+    with open("poster", "rb") as poster, open("announcement", "rb") as announcement:
+        poster.seek(max(os.path.getsize("poster") - 7, 0))
+        ending, said = poster.read(), announcement.read(200)
+    code = os.waitstatus_to_exitcode(status)
+    if fault is None:
+        assert (code, ending, said) == (0, b"</svg>\n", b""), (name, code, said)
+    else:
+        assert (code, ending) == (1, b"") and b"on line %d." % fault in said, (name, code, said)
+
+    # The limits are several times what's needed. They catch a cost that multiplies.
+    peak = usage.ru_maxrss / (2**20 if sys.platform == "darwin" else 2**10)
+    assert peak < megabytes, f"{name} took {peak:.0f} MB"
+    assert usage.ru_utime < 15, f"{name} took {usage.ru_utime:.0f} s"
+
+
+large = f"{BED}habit a: snore {MANY} times\n"
+renamed = large + lines(3000, lambda at: f"habit h{at}: a")
+check("a large habit by many names", renamed + "A: h2999")
+check("the same, with a mistake", renamed + "A: h2999, snore", fault=3005)
+
+extended = lines(3000, lambda at: f"habit h{at}: a, kick left {at % 360}")
+check("many large habits", f"{BED}habit a: snore {MANY - 1} times\n{extended}A: h0")
+
+first = f"{BED}habit h0: snore\n"
+deepest = first + lines(MANY - 1, lambda at: f"habit h{at + 1}: h{at}, snore")
+check("the deepest habit", deepest + f"A: h{MANY - 1}")
+
+chain = first + lines(50_000, lambda at: f"habit h{at + 1}: h{at}")
+check("a long chain of names", chain + f"A: h50000 {MANY} times\n" * 48)
+
+check("deep repeats", BED + "repeat 1\n" * 100_000 + "repeat 480\nA: snore\n" + "end\n" * 100_001)
+check("too many turns", BED + "A: snore\n" * 100_000, fault=484)
+check("blank lines", BED + "\n" * LONG + "end", fault=LONG + 4)
+check("a long title", f'{BED}night "{"&" * LONG}"')
+check("a long remark", f'{BED}A: mutter "{"z" * LONG}"', fault=4)
+check("a line of commas", f"{BED}A: {',' * LONG}", fault=4)
+
+# Turns and stolen goods are written out, but a night has room for only so many of them.
+tucks = f"{BED}habit a: tuck 1 {MANY} times\n" + "B: a\n" * 10 + "A: a\nB: a\n" * 235
+check("the fullest night", tucks, megabytes=800)
