@@ -4,7 +4,7 @@
 - **Must the turns alternate?** We let one sleeper take several in a row, since the other may be fast asleep.
 - **What if the other's drawing runs out too?** The movement gets what there is, and the rest of it isn't drawn. That's no mistake in the script: it's how most nights end.
 - **When is morning?** At six, eight hours after bedtime. A script with more turns than fit is refused, rather than cut short.
-- **May there be limits?** The spec gives none. We stop at 100,000 feet, a poster of about 26 MB, and 10,000 movements in a turn, since habits multiply.
+- **May there be limits?** The spec gives none. We stop at 100,000 feet, a poster of about 26 MB, 10,000 movements in a turn, since habits multiply, and 100 characters in a sleeper's name, since every theft prints it. A script may be any length.
 
 ## Rules that must always hold
 1. The blanket always keeps its length: the slack and the two drawings add up to it, and so does the blanket on the poster.

@@ -17,7 +17,7 @@ Open the poster in a browser. With no script named, the command reads standard i
 ## Writing a night
 
     night "A Small Disagreement"    # optional
-    sleepers Mabel and Arthur       # left and right
+    sleepers Mabel and Arthur       # left and right, up to 100 characters each
     blanket 600 feet                # one stripe to a foot, up to 100000
     pace 30 minutes                 # optional: a turn takes 10 otherwise
 

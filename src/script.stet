@@ -42,11 +42,18 @@ fn Sleepers.side_of(self, name: Str) -> Side? {
   Side.all.first_where(side => is_same_name(@name(side), name))
 }
 
+// The small print names both sleepers at every theft, so a long name is printed hundreds of times.
+const max_name_characters = 100
+
 fn read_sleepers(edit line: Line) -> Sleepers {
   left = line.words(until: "and")
   right = if line.eat("and") { line.words(until: "and") } else { "" }
   if left.is_empty() or right.is_empty() or not line.is_finished() {
     fail line.mistake("The bed is licensed for exactly two, as in: sleepers Mabel and Arthur")
+  }
+
+  if max(left.char_count(), right.char_count()) > max_name_characters {
+    fail line.mistake("No artiste is billed in more than {max_name_characters} characters.")
   }
 
   if is_same_name(left, right) {

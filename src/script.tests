@@ -83,6 +83,13 @@ test "a night needs two sleepers and a blanket" {
   expect_mistake(['\n', 0xff], 2, "UTF-8")
 }
 
+test "a name has at most 100 characters" {
+  longest = "é".repeat(100)
+  expect parse("sleepers {longest} and B\nblanket 5").sleepers.left == longest
+  expect_mistake("blanket 5\nsleepers {longest}e and B", 2, "more than 100 characters")
+  expect_mistake("blanket 5\nsleepers A and B {longest}", 2, "more than 100 characters")
+}
+
 test "a habit can be repeated, and can use earlier habits" {
   expect movements("habit a: kick left 1\nhabit B: a 2 times, snore\nAnn: b 2 times")
     == [:kick(1), :kick(1), :snore, :kick(1), :kick(1), :snore]

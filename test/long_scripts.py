@@ -58,6 +58,17 @@ check("a long title", f'{BED}night "{"&" * LONG}"')
 check("a long remark", f'{BED}A: mutter "{"z" * LONG}"', fault=4)
 check("a line of commas", f"{BED}A: {',' * LONG}", fault=4)
 
+
+def feud(name):
+    """A name is printed at every theft, and compared with every habit's."""
+    habits = lines(5000, lambda at: f"habit h{at}: roll 1")
+    turns = f"until morning\nA{name}: h0\nB{name}: h0\nend"
+    return f"sleepers A{name} and B{name}\nblanket 1\npace 1\n{habits}{turns}"
+
+
+check("the longest names", feud("É&&" * 33))
+check("names that are too long", feud("É&&" * 20_000), fault=1)
+
 # Turns and stolen goods are written out, but a night has room for only so many of them.
 tucks = f"{BED}habit a: tuck 1 {MANY} times\n" + "B: a\n" * 10 + "A: a\nB: a\n" * 235
 check("the fullest night", tucks, megabytes=800)
