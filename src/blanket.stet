@@ -24,6 +24,18 @@ spec fn is_remnant(after: [Flourish], before: [Flourish]) -> Bool {
   }
 }
 
+// Whether all that `after` has gained on `before` is in one new flourish of this shape, which sets
+// off the way that the sleeper faced, and turns them by its bend. With no gain, nothing changes.
+pub spec fn is_extended(after: Drawing, before: Drawing, shape: Shape) -> Bool {
+  if after.total() == before.total() { return after == before }
+  newest = after.flourishes.last() else return false
+  after.flourishes == before.flourishes + [newest]
+    and newest.shape == shape
+    and newest.heading == before.facing
+    and newest.feet == after.total() - before.total()
+    and after.facing == (before.facing + newest.bend()).floor_mod(360)
+}
+
 // Pulls out up to `wanted` feet, and returns how many there were.
 fn Drawing.unravel(edit self, wanted: Size) -> Size {
   claim result == min(wanted, old @total())
@@ -68,6 +80,7 @@ pub type Blanket {
 // The sleepers begin back to back.
 pub fn Blanket.new(length: Feet) -> Blanket {
   claim result.length == length and result.slack == length
+  claim result.left == Drawing { facing: 180 } and result.right == Drawing { facing: 0 }
 
   Blanket { length, slack: length, left: Drawing { facing: 180 }, right: Drawing { facing: 0 } }
 }
@@ -80,6 +93,8 @@ pub fn Blanket.drawing(self, side: Side) -> read Drawing {
 pub fn Blanket.kick(edit self, side: Side, degrees: Angle) {
   claim @length == old @length and @slack == old @slack
   claim @left.flourishes == old @left.flourishes and @right.flourishes == old @right.flourishes
+  claim @drawing(side).facing == ((old self).drawing(side).facing + degrees).floor_mod(360)
+  claim @drawing(side.other()) == (old self).drawing(side.other())
 
   match side {
     :left => @left.facing = turned(@left.facing, degrees)
@@ -104,6 +119,9 @@ pub fn Blanket.draw(edit self, side: Side, shape: Shape, feet: Feet) {
   claim every at, earlier in (old self).drawing(side).flourishes {
     @drawing(side).flourishes.get(at) == earlier
   }
+
+  // What they gain is one new flourish, of the shape that they asked for.
+  claim is_extended(@drawing(side), (old self).drawing(side), shape)
 
   spare = min(feet, @slack)
   @slack -= spare

@@ -32,6 +32,15 @@ test "a sleeper who is dragged back round a bend turns with it" {
   expect blanket.right.facing == 10
 }
 
+test "a movement is one new flourish, even when it's part slack and part stolen" {
+  var blanket = Blanket(30)
+  blanket.draw(:left, :tuck, 20)
+  blanket.kick(:right, 45)
+  blanket.draw(:right, :roll(90, 60), 60)
+  flourishes: List<Flourish> = [Flourish { shape: :roll(90, 60), heading: 45, feet: 30 }]
+  expect blanket.right == Drawing { flourishes, facing: 90 }
+}
+
 type Few = Int where 1 <= it <= 40
 
 test "matches a model that moves a foot at a time" (length: Few, steps: List<(Side, Shape, Few)>) {

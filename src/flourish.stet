@@ -23,6 +23,8 @@ pub table Side.other(self) -> Side {
   :right => :left
 }
 
+claim every side: Side { side.other() != side }
+
 pub type Shape =
   | roll(degrees: Angle, over: Feet)  // bends by `degrees` in `over` feet
   | coil(Side)

@@ -1,6 +1,7 @@
 // Performs a script, and keeps a record of the thefts.
-import ./blanket { Blanket }
+import ./blanket { Blanket, Drawing, is_extended }
 import ./flourish { Flourish, Shape, Side, writes_backwards }
+import ./movement { Movement }
 import ./script { Script, Turn }
 
 // The flourishes that were pulled right out, newest first, and then one that was only shortened.
@@ -20,6 +21,37 @@ fn missing_goods(before: [Flourish], after: [Flourish]) -> Goods {
   Goods { whole, part: none }
 }
 
+// Whether a sleeper got these feet, or else the whole blanket, in one new flourish of this shape.
+spec fn has_drawn(after: Blanket, before: Blanket, side: Side, shape: Shape, feet: Int) -> Bool {
+  after.drawing(side).total() == min(before.drawing(side).total() + feet, before.length)
+    and is_extended(after.drawing(side), before.drawing(side), shape)
+}
+
+fn make_movement(edit blanket: Blanket, side: Side, movement: Movement) {
+  // The sleeper does just what the script says.
+  spec own = (old blanket).drawing(side)
+  claim match movement {
+    :draw(shape, feet) => has_drawn(blanket, old blanket, side, shape, feet)
+    :write(forwards, backwards) => {
+      letter = if 90 < own.facing < 270 { backwards } else { forwards }
+      has_drawn(blanket, old blanket, side, :letter(letter), letter.feet())
+    }
+    :kick(degrees) => blanket.drawing(side)
+      == Drawing { ..own, facing: (own.facing + degrees).floor_mod(360) }
+    :snore => blanket == old blanket
+  }
+
+  match movement {
+    :draw(shape, feet) => blanket.draw(side, shape, feet)
+    :write(forwards, backwards) => {
+      letter = if writes_backwards(blanket.drawing(side).facing) { backwards } else { forwards }
+      blanket.draw(side, :letter(letter), letter.feet())
+    }
+    :kick(degrees) => blanket.kick(side, degrees)
+    :snore => {}
+  }
+}
+
 fn take_turn(edit blanket: Blanket, turn: Turn, minute: Int) -> Theft? {
   claim blanket.length == old blanket.length
 
@@ -35,16 +67,7 @@ fn take_turn(edit blanket: Blanket, turn: Turn, minute: Int) -> Theft? {
     invariant blanket.drawing(turn.side.other()).total() <= before.total()
     invariant blanket.slack == 0 or blanket.drawing(turn.side.other()).total() == before.total()
 
-    match movement {
-      :draw(shape, feet) => blanket.draw(turn.side, shape, feet)
-      :write(forwards, backwards) => {
-        is_backwards = writes_backwards(blanket.drawing(turn.side).facing)
-        letter = if is_backwards { backwards } else { forwards }
-        blanket.draw(turn.side, :letter(letter), letter.feet())
-      }
-      :kick(degrees) => blanket.kick(turn.side, degrees)
-      :snore => {}
-    }
+    make_movement(edit blanket, turn.side, movement)
   }
 
   after = blanket.drawing(turn.side.other())
