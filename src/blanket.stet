@@ -15,7 +15,7 @@ pub fn Drawing.feet(self) -> Int {
 
 // Whether `after` is `before` with blanket taken from the newest end alone: all but the last of
 // its flourishes are untouched, and that one is at most shorter.
-spec fn is_remnant(after: [Flourish], before: [Flourish]) -> Bool {
+pub spec fn is_remnant(after: [Flourish], before: [Flourish]) -> Bool {
   after.size <= before.size and every at in 0..after.size {
     after[at].shape == before[at].shape
       and after[at].heading == before[at].heading

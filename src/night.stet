@@ -1,5 +1,5 @@
 // Performs a script, and keeps a record of the thefts.
-import ./blanket { Blanket, Drawing, is_extended }
+import ./blanket { Blanket, Drawing, is_extended, is_remnant }
 import ./flourish { Flourish, Shape, Side, writes_backwards }
 import ./movement { Movement }
 import ./script { Script, Turn }
@@ -12,7 +12,25 @@ pub data Theft { minute: Int, thief: Side, feet: Int, goods: Goods }
 
 pub data Dawn { blanket: Blanket, thefts: List<Theft> }
 
+// Whether the goods are just what has gone from a drawing: every flourish that's missing, and the
+// one that's shorter than it was. The rest are as they were.
+spec fn is_inventory(goods: Goods, before: [Flourish], after: [Flourish]) -> Bool {
+  kept = after.size
+  is_remnant(after, before)
+    and goods.whole.size == before.size - kept
+    and (every at, shape in goods.whole { shape == before[before.size - 1 - at].shape })
+    and match goods.part {
+      some(shape) => kept > 0
+        and after[kept - 1].feet < before[kept - 1].feet
+        and shape == before[kept - 1].shape
+      none => after == before[..kept]
+    }
+}
+
 fn missing_goods(before: [Flourish], after: [Flourish]) -> Goods {
+  proved require is_remnant(after, before)
+  claim is_inventory(result, before, after)
+
   whole = before[after.size..].reversed().map(each => each.shape)
   if after.last() is some(last) and last.feet < before[after.size - 1].feet {
     return Goods { whole, part: last.shape }
@@ -62,10 +80,26 @@ fn take_turn(edit blanket: Blanket, turn: Turn, minute: Int) -> Theft? {
     theft.feet > 0 and theft.thief == turn.side and blanket.slack == 0
   }
 
+  // It's dated as it was told to be, and its goods are the ones that were lost.
+  claim if result is some(theft) {
+    theft.minute == minute
+      and is_inventory(
+        theft.goods,
+        (old blanket).drawing(turn.side.other()).flourishes,
+        blanket.drawing(turn.side.other()).flourishes,
+      )
+  }
+
+  // Nobody is accused of stealing nothing.
+  claim if result is some(theft) {
+    not theft.goods.whole.is_empty() or theft.goods.part is not none
+  }
+
   before = copy blanket.drawing(turn.side.other())
   for movement in turn.movements {
     invariant blanket.drawing(turn.side.other()).total() <= before.total()
     invariant blanket.slack == 0 or blanket.drawing(turn.side.other()).total() == before.total()
+    invariant is_remnant(blanket.drawing(turn.side.other()).flourishes, before.flourishes)
 
     make_movement(edit blanket, turn.side, movement)
   }
