@@ -15,6 +15,8 @@ pub data Dawn { blanket: Blanket, thefts: List<Theft> }
 // Whether the goods are just what has gone from a drawing: every flourish that's missing, and the
 // one that's shorter than it was. The rest are as they were.
 spec fn is_inventory(goods: Goods, before: [Flourish], after: [Flourish]) -> Bool {
+  opaque
+
   kept = after.size
   is_remnant(after, before)
     and goods.whole.size == before.size - kept
@@ -70,7 +72,21 @@ fn make_movement(edit blanket: Blanket, side: Side, movement: Movement) {
   }
 }
 
+// Only claims use this. To them it's none if the movement never finishes.
+fn after_movement(take blanket: Blanket, side: Side, movement: Movement) -> Blanket? {
+  make_movement(edit blanket, side, movement)
+  blanket
+}
+
+spec fn after_movements(blanket: Blanket, side: Side, movements: [Movement]) -> Blanket? {
+  opaque
+
+  last = movements.last() else return blanket
+  after_movement(try after_movements(blanket, side, movements[..movements.size - 1]), side, last)
+}
+
 fn take_turn(edit blanket: Blanket, turn: Turn, minute: Int) -> Theft? {
+  claim after_movements(old blanket, turn.side, turn.movements) == blanket
   claim blanket.length == old blanket.length
 
   // A theft is recorded just when the other sleeper has lost something, and for what they lost.
@@ -96,7 +112,8 @@ fn take_turn(edit blanket: Blanket, turn: Turn, minute: Int) -> Theft? {
   }
 
   before = copy blanket.drawing(turn.side.other())
-  for movement in turn.movements {
+  for at, movement in turn.movements {
+    invariant after_movements(old blanket, turn.side, turn.movements[..at]) == blanket
     invariant blanket.drawing(turn.side.other()).total() <= before.total()
     invariant blanket.slack == 0 or blanket.drawing(turn.side.other()).total() == before.total()
     invariant is_remnant(blanket.drawing(turn.side.other()).flourishes, before.flourishes)
@@ -111,16 +128,82 @@ fn take_turn(edit blanket: Blanket, turn: Turn, minute: Int) -> Theft? {
   Theft { minute, thief: turn.side, feet: lost, goods }
 }
 
+// The blanket once this many turns have been taken.
+spec fn after_turns(script: Script, taken: Int) -> Blanket? {
+  if taken <= 0 { return Blanket(script.length) }
+  turn = try script.turn(taken - 1)
+  after_movements(try after_turns(script, taken - 1), turn.side, turn.movements)
+}
+
+// What the sleeper who lies still has before a turn and after it. `taken` turns came earlier.
+spec fn victim_around(script: Script, taken: Int) -> (Drawing, Drawing)? {
+  victim = (try script.turn(taken)).side.other()
+  (before, after) = (try after_turns(script, taken), try after_turns(script, taken + 1))
+  (before.drawing(victim), after.drawing(victim))
+}
+
+spec fn is_robbery(script: Script, taken: Int) -> Bool {
+  victim_around(script, taken) is some((before, after)) and after.total() != before.total()
+}
+
+spec fn is_true_record(theft: Theft, script: Script, taken: Int) -> Bool {
+  victim_around(script, taken) is some((before, after))
+    and theft.minute == taken * script.pace
+    and theft.thief == script.turn(taken)?.side
+    and theft.feet == before.total() - after.total()
+    and is_inventory(theft.goods, before.flourishes, after.flourishes)
+}
+
+// Whether there's one theft for each robbery among the first `taken` turns, in order, and no other.
+spec fn is_full_record(thefts: [Theft], script: Script, taken: Int) -> Bool {
+  opaque
+
+  robberies = range_list(0, taken).filter(turn => is_robbery(script, turn))
+  thefts.size == robberies.size
+    and every at, theft in thefts { is_true_record(theft, script, robberies[at]) }
+}
+
+proof fn record_grows(thefts: [Theft], theft: Theft?, script: Script, taken: Int) {
+  require taken >= 0 and is_full_record(thefts, script, taken)
+  require is_robbery(script, taken) == (theft is not none)
+  require if theft is some(new) { is_true_record(new, script, taken) }
+  claim if theft is some(new) {
+    is_full_record(thefts + [new], script, taken + 1)
+  } else {
+    is_full_record(thefts, script, taken + 1)
+  }
+}
+
+// What the left sleeper is said to have stolen, less what the right one is.
+spec fn net_takings(thefts: [Theft]) -> Int {
+  thefts.sum(theft => if theft.thief == :left { theft.feet } else { -theft.feet })
+}
+
 pub fn perform(script: Script) -> Dawn {
   claim result.blanket.length == script.length
+
+  // Dawn is what every movement of every turn comes to, and the record is true to it.
+  claim after_turns(script, script.order.size) == result.blanket
+  claim is_full_record(result.thefts, script, script.order.size)
 
   // Nobody is accused on a night that ends with blanket to spare.
   claim result.blanket.slack == 0 or result.thefts.is_empty()
 
+  // Nobody is said to have got away with more than they hold at dawn.
+  claim -result.blanket.right.total() <= net_takings(result.thefts) <= result.blanket.left.total()
+
   var blanket = Blanket(script.length), thefts = List<Theft>()
   for taken, position in script.order {
-    theft = take_turn(edit blanket, script.turns[position], taken * script.pace) else continue
-    thefts.push(theft)
+    invariant after_turns(script, taken) == blanket
+    invariant is_full_record(thefts, script, taken)
+    invariant blanket.slack == 0 or thefts.is_empty()
+    invariant blanket.length == script.length
+    invariant -blanket.right.total() <= net_takings(thefts) <= blanket.left.total()
+
+    outcome = take_turn(edit blanket, script.turns[position], taken * script.pace)
+    prove after_turns(script, taken + 1) == blanket
+    proof record_grows(thefts, outcome, script, taken)
+    if outcome is some(theft) { thefts.push(theft) }
   }
 
   Dawn { blanket, thefts }

@@ -24,6 +24,9 @@ pub data Script {
   order: List<Size>,  // the position in `turns` of each one that's taken
 }
 
+// The turn that comes after `taken` others.
+pub spec fn Script.turn(self, taken: Int) -> Turn? { @turns.get(try @order.get(taken)) }
+
 type Reader {
   title: Text? = none,
   sleepers: Sleepers? = none,
