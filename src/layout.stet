@@ -5,7 +5,7 @@
 import math { pi, tau }
 import vectors { Vec2, vec2 }
 import ./blanket { Blanket }
-import ./flourish { Flourish, Heading, Side, writes_backwards }
+import ./flourish { Flourish, Heading, Shape, Side, writes_backwards }
 import ./handwriting { Letter }
 
 pub type Point = Vec2<F64>
@@ -84,12 +84,27 @@ fn flourish_links(flourish: Flourish, is_newest: Bool) -> List<F64> {
   )
 }
 
+// What each foot of a drawing is part of, from its oldest end.
+spec fn by_foot(flourishes: [Flourish]) -> [(Shape, Heading)] {
+  flourishes.flat_map(each => List.filled(each.feet, (each.shape, each.heading)))
+}
+
+spec fn without_coils(flourishes: [Flourish]) -> [Flourish] {
+  flourishes.filter(each => each.shape is not :coil(_))
+}
+
 // A sleeper who coils the same way again adds to the one spiral.
 fn joined_coils(flourishes: [Flourish]) -> List<Flourish> {
   claim result.sum(each => each.feet) == flourishes.sum(each => each.feet)
 
+  // No foot changes its place or its shape, and only coils are joined.
+  claim by_foot(result) == by_foot(flourishes)
+  claim without_coils(result) == without_coils(flourishes)
+
   var joined = List<Flourish>()
-  for next in flourishes {
+  for at, next in flourishes {
+    invariant without_coils(joined) == without_coils(flourishes[..at])
+
     var feet: Int = next.feet
     if next.shape is :coil(_)
         and joined.last() is some(last)
@@ -106,6 +121,15 @@ fn joined_coils(flourishes: [Flourish]) -> List<Flourish> {
 
 fn drawing_links(flourishes: [Flourish]) -> List<F64> {
   claim result.size == flourishes.sum(each => each.feet) * links_per_foot
+
+  // Each flourish begins where those before it end.
+  claim every at, flourish in flourishes {
+    start = flourishes[..at].sum(each => each.feet) * links_per_foot
+    identical(
+      result[start..start + flourish.feet * links_per_foot],
+      flourish_links(flourish, at == flourishes.size - 1),
+    )
+  }
 
   var directions = List<F64>()
   for at, flourish in flourishes {
@@ -148,11 +172,37 @@ fn End.new(at: Point, neighbour: Point, flourishes: [Flourish]) -> End {
   End { at, outward: at - neighbour, is_wound: is_in_spiral or is_in_rosette }
 }
 
+// The far end of a link that begins at `joint`.
+fn next_joint(joint: Point, direction: F64) -> Point {
+  joint + vec2(direction.cos(), direction.sin()).scale(link_feet)
+}
+
+// Whether the link that begins at this joint points in this direction.
+spec fn is_link(joints: [Point], at: Int, direction: F64) -> Bool {
+  0 <= at < joints.size - 1 and identical(joints[at + 1], next_joint(joints[at], direction))
+}
+
 pub fn lay_out(blanket: Blanket) -> Layout {
   // Every foot of the blanket is laid, whoever has it, and the sleepers are at its two ends.
   claim result.joints.size == blanket.length * links_per_foot + 1
   claim identical(result.left.at, result.joints[0])
   claim identical(result.right.at, result.joints[result.joints.size - 1])
+
+  // The slack is in the middle. The left drawing runs back from its start, and the right one on
+  // from its end.
+  spec slack_start = blanket.left.total() * links_per_foot
+  spec slack_end = slack_start + blanket.slack * links_per_foot
+  claim every at, direction in drawing_links(joined_coils(blanket.left.flourishes)) {
+    is_link(result.joints, slack_start - 1 - at, direction + pi)
+  }
+
+  claim every at, direction in slack_links(blanket.slack) {
+    is_link(result.joints, slack_start + at, direction)
+  }
+
+  claim every at, direction in drawing_links(joined_coils(blanket.right.flourishes)) {
+    is_link(result.joints, slack_end + at, direction)
+  }
 
   left = joined_coils(blanket.left.flourishes)
   right = joined_coils(blanket.right.flourishes)
@@ -162,7 +212,10 @@ pub fn lay_out(blanket: Blanket) -> Layout {
 
   var joints: List<Point> = [vec2(0.0, 0.0)]
   for at, direction in directions {
-    joints.push(joints[at] + vec2(direction.cos(), direction.sin()).scale(link_feet))
+    invariant joints.size == at + 1
+    invariant every done in 0..at { is_link(joints, done, directions[done]) }
+
+    joints.push(next_joint(joints[at], direction))
   }
 
   last = directions.size

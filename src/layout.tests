@@ -17,6 +17,22 @@ test "the sleepers roll away from each other, and turn as they're told" {
   expect laid(157, "Bob: roll 157 right 90").spans(99.95, -99.95)
 }
 
+test "the chain runs in along the left drawing, through the slack, and out along the right" {
+  left = "Ann: roll 1, kick right 90, roll 2"
+  right = "Bob: roll 3, kick right 90, roll 4"
+  joints = laid(110, "{left}\n{right}").joints
+  slack = laid(100, "").joints
+  for at, joint in slack {
+    expect (joints[3 * links_per_foot + at] - joint - vec2(1.0, -2.0)).length() < 1e-6
+  }
+
+  width = slack[100 * links_per_foot].x
+  corners = [(2, 0.0, -2.0), (106, width + 4.0, -2.0), (110, width + 4.0, -6.0)]
+  for (foot, x, y) in corners {
+    expect (joints[foot * links_per_foot] - vec2(x, y)).length() < 0.01
+  }
+}
+
 test "a robbed roll stops short on the same curve" {
   expect laid(314, "Bob: roll 314 left 180\nAnn: tuck 157").spans(99.95, 99.95)
 }
@@ -37,6 +53,11 @@ test "a long coil winds round its sleeper, and leaves the other outside" {
 
 test "coiling again adds to the same spiral" {
   expect laid(300, "Bob: coil left 100 3 times") == laid(300, "Bob: coil left 300")
+}
+
+test "a coil the other way, or after a kick, is a new spiral" {
+  two = laid(200, "Bob: coil left 100, {each("coil right 100", "kick left 1, coil left 100")}")
+  expect (two.right.at - laid(200, "Bob: coil left 200").right.at).length() > 5.0
 }
 
 test "the slack lies level between the sleepers" {
