@@ -27,6 +27,12 @@ fn top_of_the_bill(blanket: Blanket) -> Top {
     == (blanket.left.total() == blanket.right.total() and blanket.left.total() > 0)
   claim (result == :icicle) == ((blanket.left.total() == 0) != (blanket.right.total() == 0))
 
+  // The statues have nothing between them, and a shiver has some, up to half of the other's share.
+  claim (result == :statues) == (blanket.slack == blanket.length)
+  claim (result == :shiver)
+    == (0 < 2 * blanket.left.total() <= blanket.right.total()
+      or 0 < 2 * blanket.right.total() <= blanket.left.total())
+
   (left, right) = (blanket.left.feet(), blanket.right.feet())
   (least, most) = (min(left, right), max(left, right))
   if most == 0 { return :statues }
@@ -48,8 +54,18 @@ table speciality_of(shape: Shape) -> Speciality {
   :roll(_, _) => :rolling
 }
 
+spec fn feet_spent(drawing: Drawing, kind: Speciality) -> Int {
+  drawing.flourishes.sum(each => match (kind, each.shape) {
+    (:coiling, :coil(_)) | (:tucking, :tuck) => each.feet
+    (:muttering, :letter(_)) | (:rolling, :roll(_, _)) => each.feet
+    else => 0
+  })
+}
+
 // What most of a drawing's blanket went on.
 fn speciality(drawing: Drawing) -> Speciality {
+  claim every kind: Speciality { feet_spent(drawing, kind) <= feet_spent(drawing, result) }
+
   Speciality.all.max_by(kind => {
     drawing.flourishes.sum(each => if speciality_of(each.shape) == kind { each.feet } else { 0 })
   }) else panic("there are specialities")
