@@ -109,6 +109,9 @@ fn places(laid: Layout, unit: F64) -> List<Place> {
 }
 
 fn pose(blanket: Blanket, side: Side, is_wound: Bool) -> (Mood, Cover) {
+  // A sleeper is cold just when they have less than half of what has been drawn.
+  claim (result.0 == :cold) == (2 * blanket.drawing(side).total() < blanket.length - blanket.slack)
+
   (own, other) = (blanket.drawing(side).feet(), blanket.drawing(side.other()).feet())
   mood: Mood = if own < other { :cold } else { :snug }
   (mood, if is_wound { :cocoon } else if own * 2 <= other { :corner } else { :quilt })

@@ -1,4 +1,5 @@
 import ./flourish { Angle, Shape }
+import ./page { found }
 
 expect Camera.showing([vec2(0.0, 0.0), vec2(75.6, 4.0)])
   == Camera { scale: 10.0, focus: vec2(37.8, 2.0) }
@@ -28,4 +29,87 @@ test "each sleeper holds their end, and neither hides the other" (
   expect (left.at - laid.left.at).length() < 4.41 and (right.at - laid.right.at).length() < 4.41
   gap = (left.at - right.at).abs()
   expect gap.x > 8.79 or gap.y > 21.99
+}
+
+fn read_pair(text: Str) -> Point {
+  [x, y] = text.replace(",", " ").words().filter_map(word => word.to_float()) else panic("a pair")
+  vec2(x, y)
+}
+
+// A sleeper as they're drawn. `label` has their mood and their cover.
+data Figure { label: Text, at: Point, scale: Point }
+
+// What the SVG shows, with y down. `blanket` runs from the left sleeper's end to the right one's.
+data Picture { blanket: List<Point>, figures: List<Figure>, zoom: F64, shift: Point }
+
+fn read_picture(blanket: Blanket) -> Picture {
+  svg = draw(blanket)
+  [camera] = found(svg.text(), "translate(500 687) scale(", `">`) else panic("there's one camera")
+  var figures = List<Figure>()
+  for group in svg.text().split_text(`<g transform="translate(`) {
+    [label] = found(group, `aria-label="A `, `"`) else continue
+    scale = read_pair(found(group, "scale(", ")")[0])
+    figures.push(Figure { label, at: read_pair(group.cut(')').0), scale })
+  }
+
+  Picture {
+    blanket: found(svg.text(), `id="blanket" d="M`, `"`)[0].words().map(read_pair),
+    figures,
+    zoom: camera.cut(')').0.to_float() else panic("a scale"),
+    shift: read_pair(found(camera, "translate(", ")")[0]),
+  }
+}
+
+// Whether the blanket ends at the figure's edge, or under them if they're wound in it.
+fn Figure.holds(self, end: Point) -> Bool {
+  edge = @at - vec2(44.0 * @scale.x, 0.0)
+  (edge - end).length() < 0.01 or (@label.ends_with("cocoon") and (@at - end).length() < 0.01)
+}
+
+// Whether the two ends are held by different figures, whose labels begin with these words.
+fn Picture.shows(self, left: Str, right: Str) -> Bool {
+  @figures.size == 2 and [(0, 1), (1, 0)].any(((one, other)) => {
+    @figures[one].label.starts_with(left)
+      and @figures[one].holds(@blanket[0])
+      and @figures[other].label.starts_with(right)
+      and @figures[other].holds(@blanket[@blanket.size - 1])
+  })
+}
+
+test "each sleeper lies at their own end, under what they've drawn" {
+  side = each(Side.all)
+  (shape, pieces, own, other): (Shape, Int, Str, Str) = each(
+    (:coil(:left), 4, "snug sleeper, with a cocoon", "cold sleeper, with a corner"),
+    (:tuck, 3, "snug sleeper, with a cocoon", "cold sleeper, with a corner"),
+    (:roll(0, 60), 3, "snug sleeper, with a quilt", "cold sleeper, with a corner"),
+    (:tuck, 2, "snug sleeper, with a quilt", "cold sleeper, with a quilt"),
+  )
+  var blanket = Blanket(200)
+  blanket.draw(side.other(), :roll(0, 200), 200)
+  for _ in 0..pieces { blanket.draw(side, shape, 60) }
+  picture = read_picture(blanket)
+  (left, right) = if side == :left { (own, other) } else { (other, own) }
+  expect picture.shows(left, right) and not picture.shows(right, left)
+}
+
+test "the colder sleeper is at the colder end, and the whole blanket is in view" (
+  length: Some,
+  steps: List<(Side, Angle, Shape, Some)>,
+) {
+  var blanket = Blanket(length)
+  for (side, degrees, shape, feet) in steps {
+    blanket.kick(side, degrees)
+    blanket.draw(side, shape, feet)
+  }
+
+  lead = blanket.left.feet() - blanket.right.feet()
+  picture = read_picture(blanket)
+  expect picture.shows(
+    if lead < 0 { "cold" } else { "snug" },
+    if lead > 0 { "cold" } else { "snug" },
+  )
+  for point in picture.blanket + picture.figures.map(figure => figure.at) {
+    from_middle = (point + picture.shift).scale(picture.zoom).abs()
+    expect from_middle.x < 390.0 and from_middle.y < 275.0
+  }
 }
