@@ -1,5 +1,6 @@
 #!/usr/bin/env python3
 """Runs the built program on the example nights and on extreme ones, and measures each poster."""
+import itertools
 import math
 import os
 import pathlib
@@ -46,6 +47,13 @@ def check(script):
     assert len(stripes) == feet
     for foot, stripe in enumerate(stripes):
         assert points(stripe)[:5] == blanket[4 * foot : 4 * foot + 5], "a stripe has come off"
+
+    # A theft that's printed off the page, or under another, hasn't been reported.
+    height = int(poster.get("viewBox").split()[3])
+    rows = [(int(row.get("x")), int(row.get("y"))) for row in poster.find(".//*[@id='thefts']")]
+    assert rows and all(36 < x < 964 and 1526 < y < height - 36 for x, y in rows)
+    for (x, y), (next_x, next_y) in itertools.pairwise(sorted(rows)):
+        assert x != next_x or next_y - y >= 13, "two rows of the small print overlap"
 
 
 nights = sorted((pathlib.Path(__file__).resolve().parent.parent / "nights").glob("*.night"))
