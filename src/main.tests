@@ -39,6 +39,13 @@ test "a mistake is announced, and leaves the old poster up" with scenarios {
   })
 }
 
+test "a wrong option exits with 2, and prints no poster" with scenarios {
+  with_tool(() => {
+    refused = run_command("good --encore")
+    expect refused.exit_code == 2 and refused.stdout == "" and refused.stderr.contains("--encore")
+  })
+}
+
 test "trouble with a file exits with 2, and harms no script" with scenarios {
   with_tool(() => {
     expect run_command("x")

@@ -100,6 +100,9 @@ fn read_movement(edit line: Line, habits: Habits) -> Routine {
 // Reads the rest of a line: movements and habits with commas between them, each perhaps followed
 // by a number of times.
 pub fn read_routine(edit line: Line, habits: Habits) -> Routine {
+  claim line.number == old line.number
+  claim if fails mistake { mistake.line == line.number }
+
   var steps = List<Step>(), size = 0
   loop {
     once = read_movement(edit line, habits)

@@ -47,6 +47,8 @@ fn masthead(title: Str) -> Html {
 
 // This can't reach a clock, a file or a random number, so a script always gives the same poster.
 pub fn print(script: Script) -> Text uses nothing {
+  claim terminates
+
   dawn = night.perform(script)
   title = script.title else "{script.sleepers.left} and {script.sleepers.right}"
   thefts = small_print.draw(dawn, script.sleepers, 1526)

@@ -23,9 +23,14 @@ pub type Repeat = times(Int) | until_morning
 type Block { line: Int, start: Size, repeat: Repeat }
 
 // `order` has the position in the script of each turn that's taken.
-pub type Schedule { pub readonly pace: Pace, order: List<Size>, blocks: List<Block> }
+pub type Schedule { pub readonly pace: Pace, pub readonly order: List<Size>, blocks: List<Block> }
+  // Every turn begins before morning.
+  claim (@order.size - 1) * @pace < night_minutes
 
 pub fn Schedule.new() -> Schedule { Schedule { pace: 10, order: [], blocks: [] } }
+
+// The lines on which the repeats that are still open began.
+pub spec fn Schedule.open_lines(self) -> [Int] { @blocks.map(block => block.line) }
 
 pub fn Schedule.set_pace(edit self, line: Line, pace: Pace) {
   if not @order.is_empty() {
@@ -55,6 +60,10 @@ pub fn Schedule.open(edit self, line: Line, repeat: Repeat) {
 }
 
 pub fn Schedule.close(edit self, line: Line) {
+  claim if fails mistake {
+    mistake.line == ((old self).open_lines().last() else line.number)
+  }
+
   block = @blocks.pop() else fail line.mistake("This is the end of something that never began.")
   round = copy @order[block.start..]
   if round.is_empty() {

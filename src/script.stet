@@ -49,6 +49,9 @@ fn Sleepers.side_of(self, name: Str) -> Side? {
 const max_name_characters = 100
 
 fn read_sleepers(edit line: Line) -> Sleepers {
+  claim line.number == old line.number
+  claim if fails mistake { mistake.line == line.number }
+
   left = line.words(until: "and")
   right = if line.eat("and") { line.words(until: "and") } else { "" }
   if left.is_empty() or right.is_empty() or not line.is_finished() {
@@ -82,6 +85,15 @@ fn settled_twice(line: Line, what: Str) -> Mistake {
 }
 
 fn Reader.read_line(edit self, edit line: Line) {
+  // The blame falls on this line, or on the first of the repeat that it ends.
+  claim if fails mistake {
+    mistake.line == old line.number or mistake.line == (old @schedule).open_lines().last()
+  }
+
+  claim every open in @schedule.open_lines() {
+    open == old line.number or (old @schedule).open_lines().has(open)
+  }
+
   if line.label() is some(label) {
     (first, rest) = label.cut(' ')
     if first.equals_no_case_ascii("habit") and @sleepers?.side_of(label) is none {
@@ -124,13 +136,30 @@ fn Reader.read_line(edit self, edit line: Line) {
 }
 
 pub fn parse(source: [u8]) -> Script fails Mistake {
+  claim terminates
+
+  // Every turn that's taken is one of the script's, and begins before six.
+  claim if succeeds {
+    every position in result.order { position < result.turns.size }
+  }
+
+  claim if succeeds { (result.order.size - 1) * result.pace < 8 * 60 }
+
+  // A mistake is on one of the script's lines.
+  claim if fails mistake { 1 <= mistake.line <= source.parts('\n').size }
+
   var reader = Reader {}, number = 0
 
   // What's missing altogether is blamed on the last line that says anything.
   var last_line = 1
-  for bytes in (source.strip_prefix("\u{feff}") else source).split('\n') {
+  for bytes in source.split('\n') {
+    invariant number + _rest.remaining().size == source.parts('\n').size
+    invariant number >= 0 and 1 <= last_line <= max(number, 1)
+    invariant every open in reader.schedule.open_lines() { 1 <= open <= number }
+
     number += 1
-    var line = Line(number, bytes)
+    var line =
+      Line(number, if number == 1 { bytes.strip_prefix("\u{feff}") else bytes } else { bytes })
     if not line.is_finished() { last_line = number }
     reader.read_line(edit line)
   }

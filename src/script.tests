@@ -1,3 +1,5 @@
+import ./poster
+
 const bed = "sleepers Ann and Old Bob\nblanket 100 feet\n"
 
 fn movements(text: Str) -> List<Movement> { parse(bed + text).turns[0].movements }
@@ -37,6 +39,9 @@ test "a mistake names its line" {
     ("Ann roll 3", "name and a colon"),
     ("Ann:", "promised a movement. We have been given nothing."),
     ("Ann: roll 3,", "promised a movement"),
+    ("Ann: , roll 3", "given a comma"),
+    ("Ann: roll: 3", "given a colon"),
+    ("\u{feff}Ann: snore", "is not in this bed"),  // Only the first line may have the mark.
     ("Ann: roll 3 tuck 3", "promised a comma"),
     ("Ann: roll 0", "feet from 1 to 100000"),
     ("Ann: roll 100001", "feet from 1 to 100000"),
@@ -77,10 +82,17 @@ test "a night needs two sleepers and a blanket" {
   expect_mistake("", 1, "not been introduced")
   expect_mistake("blanket 5\nAnn: snore\n{bed}", 2, "not been introduced")
   expect_mistake("\nsleepers A and B\n\n", 2, "No blanket")
+  expect_mistake("sleepers A and B\nA: snore\nblanket 5", 2, "No blanket")
   expect_mistake("sleepers A", 1, "exactly two")
   expect_mistake("sleepers A and B and C", 1, "exactly two")
   expect_mistake("sleepers Zoë and ZOË", 1, "not a name")
   expect_mistake(['\n', 0xff], 2, "UTF-8")
+}
+
+test "a second title is a mistake" { expect_mistake("night \"a\"\n{bed}night \"a\"", 4, "title") }
+
+test "only the first mistake is announced" {
+  expect_mistake("{bed}repeat 2\nAnn: juggle\nCat: snore", 4, "juggle")
 }
 
 test "a name has at most 100 characters" {
@@ -166,7 +178,7 @@ const every_part = """
   end
   """
 
-test "a damaged script is read or announced" (changes: List<(u16, u8?)>) {
+test "a damaged script ends in a poster or an announcement" (changes: List<(u16, u8?)>) {
   var source = copy every_part.bytes
   for (position, change) in changes {
     if source.is_empty() { break }
@@ -174,7 +186,10 @@ test "a damaged script is read or announced" (changes: List<(u16, u8?)>) {
     if change is some(byte) { source[at] = byte } else { _ = source.remove(at) }
   }
 
-  _ = parse(source) catch mistake {
+  parsed = parse(source) catch mistake {
     expect ringmaster.announce(mistake, source).contains("on line {mistake.line}.")
+    return
   }
+
+  expect poster.print(parsed).ends_with("</svg>\n")
 }
