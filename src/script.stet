@@ -135,7 +135,8 @@ fn Reader.read_line(edit self, edit line: Line) {
   line.finish()
 }
 
-pub fn parse(source: [u8]) -> Script fails Mistake {
+// Like the poster, this can't reach a clock, a file or a random number.
+pub fn parse(source: [u8]) -> Script fails Mistake uses nothing {
   claim terminates
 
   // Every turn that's taken is one of the script's, and begins before six.
