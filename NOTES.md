@@ -20,7 +20,7 @@
 - A sleeper who faces left writes from the last letter to the first, so that it reads properly. They lose the first letters first.
 - Slack that's left at dawn lies folded between the two drawings, and moves them apart.
 - All that one turn takes is one theft. The poster grows longer to list them all.
-- The colder sleeper tops the bill: THE HUMAN ICICLE with nothing, THE INCREDIBLE SHIVER with up to half of the other's share, and THE SILENT MARTYR with more. If neither draws, they're THE LIVING STATUES. The warmer is billed by what most of their blanket went on.
+- The colder sleeper tops the bill: THE HUMAN ICICLE with nothing, THE INCREDIBLE SHIVER with up to half of the other's share, and THE SILENT MARTYR with more. If neither draws, they're THE LIVING STATUES. The warmer is billed by what most of their blanket went on. A tie goes to coils, then tucks, then letters.
 - `until morning` may stop partway through a round. A turn counts if it begins before six.
 - `sleepers`, `blanket` and `pace` come before the first turn. The last `pace` wins, but a second title, pair of sleepers or blanket is a mistake.
 - Capitals make no difference to a name or a word. A sleeper's name may have several words, but not "and".

@@ -56,6 +56,14 @@ test "the warmer sleeper's title follows what most of a mixed drawing went on" {
   expect behind.text().contains("<desc>{name} as ") and not behind.text().contains(title)
 }
 
+test "a tie for the title goes to coils, then tucks, then letters" {
+  var blanket = Blanket(100)
+  for shape in [Shape.roll(0, 9), :letter(:z), :tuck, :coil(:left)] {
+    blanket.draw(:left, shape, 9)
+    expect speciality(blanket.left) == speciality_of(shape)
+  }
+}
+
 test "what has been stolen no longer counts towards a title" {
   var blanket = Blanket(100)
   blanket.draw(:left, :tuck, 40)
