@@ -54,3 +54,10 @@ test "trouble with a file exits with 2, and harms no script" with scenarios {
     expect read_file("good") == good
   })
 }
+
+test "a script on standard input isn't replaced by its poster" with scenarios {
+  with_tool(() => {
+    expect run_command("-o good", input: good).exit_code == 2
+    expect read_file("good") == good
+  })
+}
