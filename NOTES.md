@@ -25,4 +25,4 @@
 - `sleepers`, `blanket` and `pace` come before the first turn. The last `pace` wins, but a second title, pair of sleepers or blanket is a mistake.
 - Capitals make no difference to a name or a word. A sleeper's name may have several words, but not "and".
 - Only the first mistake is announced, and no poster is written. An unclosed or overlong repeat is blamed on its first line.
-- A poster is never saved over the script that's named on the command line.
+- A poster is never saved over its script, or over an exact copy, even if the script came through a pipe.

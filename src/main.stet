@@ -15,11 +15,13 @@ data Options {
 
 Options is cli.Cli { night as "NIGHT", out as "-o --out POSTER" }
 
-fn run(night: Path?, out: Path?) -> u8 {
-  if night is some(input) and out is some(output) and io.is_same_file(input, output) {
-    return io.report(2, "blanket: the poster would be pasted over its own script")
-  }
+// A script that comes through a pipe has no name, so it's known by what it says.
+fn holds_script(path: Path, source: [u8]) -> Bool {
+  stat = io.stat(path) else return false
+  stat.kind == :file and stat.size == source.size and io.read(path) == source
+}
 
+fn run(night: Path?, out: Path?) -> u8 {
   source = io.reader_or_stdin(night).read_all()
   parsed = script.parse(source) catch mistake {
     io.print_error(ringmaster.announce(mistake, source))
@@ -27,6 +29,10 @@ fn run(night: Path?, out: Path?) -> u8 {
   }
 
   svg = poster.print(parsed)
+  if out is some(path) and holds_script(path, source) {
+    return io.report(2, "blanket: the poster would be pasted over its own script")
+  }
+
   io.save_or_print(out, add => add(svg))
   0
 }
