@@ -1,5 +1,5 @@
 import ./flourish { Side }
-import ./page { found }
+import ./page { found, printed_lines }
 
 const icicle: [u8] = embed "../nights/icicle.night"
 const fair_draw: [u8] = embed "../nights/fair-draw.night"
@@ -119,4 +119,33 @@ test "the small print matches a model that moves a foot at a time" (
   expect thefts_printed(svg) == if reports.is_empty() { "None." } else { reports.join(" ") }
   expect svg.contains("Ann, {piles[0].size} ft. {names[1]}, {piles[1].size} ft. Slack, {slack} ft.")
   expect svg.contains("FAIR DRAW") == (piles[0].size == piles[1].size and slack < length)
+}
+
+// A night of four thefts, so that the small print has two columns.
+fn feud(title: Str, left: Str, right: Str) -> Text {
+  turns = "until morning\n{left}: mutter \"goodnight\"\n{right}: coil left 400\nend"
+  print(
+    script.parse("night \"{title}\"\nsleepers {left} and {right}\nblanket 400\npace 100\n{turns}")
+  )
+}
+
+// No print crosses the border or meets other print, and the title stays on its ribbon.
+fn expect_clear_print(svg: Str) {
+  lines = printed_lines(svg)
+  for at, line in lines {
+    margin = if 288.0 < line.y < 323.0 { 170.0 } else { 36.0 }
+    expect margin < line.left and line.right < 1000.0 - margin
+    for other in lines[..at] {
+      expect other.y != line.y or other.right < line.left or line.right < other.left
+    }
+  }
+}
+
+test "wide names and titles aren't printed over anything" {
+  (title, left, right): (Str, Text, Str) = each(
+    ("Capitals", "MADAME WANDA", "THE GREAT MOMBASA"),
+    ("One word", "Wolfeschlegelsteinhausenbergerdorff".repeat(2) + "son", "Bob"),
+    ("Wommmmmmmmmmmmmmmmmmmmmmmmmmmmmmmmmmmmp", "Ann", "Bob"),
+  )
+  expect_clear_print(feud(title, left, right))
 }
