@@ -149,3 +149,34 @@ test "wide names and titles aren't printed over anything" {
   )
   expect_clear_print(feud(title, left, right))
 }
+
+// Runs of one character, since a mixture hides a letter that's wider than was thought.
+type Runs = List<(Pick, Run)> where 1 <= it.size <= 3
+type Pick = Int where 0 <= it <= 100
+type Run = Int where 1 <= it <= 100
+
+// The longest name has 100 characters, and those that are left out here would end it.
+fn spelled(first: Char, runs: Runs) -> Text {
+  ascii =
+    List.filled_by(95, at => Char(u8(32 + at))).filter(char => char is not '"' | '#' | ',' | ':')
+  chars = ascii + "ÉÆæШш—眠💤’\u{301}".char_list()
+  var name: List<Char> = [first]
+  for (pick, run) in runs { name.grow_by(run, chars[pick]) }
+  name.first_items(100).map(char => "{char}").join("")
+}
+
+test "whatever the names and the title, the print is clear and complete" (
+  title: Runs,
+  left: Runs,
+  right: Runs,
+) {
+  (ann, bob) = (spelled('X', left), spelled('Y', right))
+  svg = feud(spelled('T', title), ann, bob)
+  expect_clear_print(svg)
+
+  word = "{bob} took 400 ft from {ann}: the letters O, D, N, I, G, H and T."
+  coil = "{ann} took 400 ft from {bob}: a coil."
+  thefts = "11.40 p.m. {word} 1.20 a.m. {coil} 3.00 a.m. {word} 4.40 a.m. {coil}"
+  printed = printed_lines(svg).map(line => line.text).join("")
+  expect printed.replace(" ", "").contains(thefts.replace(" ", ""))
+}
