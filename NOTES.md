@@ -19,7 +19,7 @@
 - Only kicks and bent rolls change the way that a sleeper faces.
 - A sleeper who faces left writes from the last letter to the first, so that it reads properly. They lose the first letters first.
 - Slack that's left at dawn lies folded between the two drawings, and moves them apart.
-- All that one turn takes is one theft. The poster grows longer to list them all.
+- All that one turn takes is one theft. The poster grows longer to list them all. A name that is too wide for a row is split, and a long title is set smaller.
 - The colder sleeper tops the bill: THE HUMAN ICICLE with nothing, THE INCREDIBLE SHIVER with up to half of the other's share, and THE SILENT MARTYR with more. If neither draws, they're THE LIVING STATUES. The warmer is billed by what most of their blanket went on. A tie goes to coils, then tucks, then letters.
 - `until morning` may stop partway through a round. A turn counts if it begins before six.
 - `sleepers`, `blanket` and `pace` come before the first turn. The last `pace` wins, but a second title, pair of sleepers or blanket is a mistake.

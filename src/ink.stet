@@ -1,6 +1,5 @@
 // The printer's inks, and his one plain typeface.
 import markup
-import unicode
 
 pub const paper = "#f3e6c6"
 pub const cream = "#fff6de"
@@ -12,10 +11,29 @@ pub const twilight = "#203a63"
 
 pub const typeface = "'Times New Roman', 'Liberation Serif', Times, serif"
 
-// A centred line in bold, made smaller if it would be wider than `room`. The viewer chooses the
-// font, so its width is a generous guess.
+// The most ems that a character takes in the typeface, bold or not.
+table ems_at_most(char: Char) -> F64 {
+  ' ' or ',' or '.'                      => 0.25
+  'f' or 'i' or 'j' or 'l' or 't' or '\'' or '-' or ':' or '’' => 0.34
+  'I' or 'c' or 'e' or 'r' or 's' or 'z' => 0.45
+  'm' or 'w'                             => 0.84
+  'a'..='z' or '0'..='9'                 => 0.56
+  'M' or 'W' or '%' or '&' or '@'        => 1.0
+  '!'..='~'                              => 0.78
+  _                                      => 1.25
+}
+
+// How wide the text may be in ems, with `spacing` after each character. The viewer sets the type,
+// so this errs on the wide side, and most of all outside ASCII.
+pub fn width(text: Str, spacing: F64 = 0.0) -> F64 {
+  var ems = 0.0
+  for char in text.chars { ems += ems_at_most(char) + spacing }
+  ems
+}
+
+// A centred line in bold, made smaller if it would be wider than `room`.
 pub fn plain_line(text: Str, y: F64, size: F64, room: F64, colour: Str = black) -> Html {
-  fitted = min(size, room / (0.84 * F64(unicode.display_width(text))))
+  fitted = min(size, room / width(text, spacing: 0.14))
   """
     <text x="500" y="{y}" font-size="{fitted.to_fixed(2)}" font-weight="bold" fill="{colour}"
       letter-spacing=".14em" text-anchor="middle">{text}</text>

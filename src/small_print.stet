@@ -1,7 +1,6 @@
 // Reports the night's thefts, without comment.
 import markup
-import unicode
-import unicode/wrapping
+import extra/ucd/breaks
 import ./flourish { Shape }
 import ./ink
 import ./night { Dawn, Goods, Theft }
@@ -60,24 +59,27 @@ fn reckoning(dawn: Dawn, sleepers: Sleepers) -> Text {
 }
 
 const row_height = 16
-const row_characters = 62.0
+const type_size = 12.5
 const column_width = 430
+const indent = 76  // from a column's edge to its reports, past the times
 
 // Some print, and the y that it reaches down to.
 pub data Passage { svg: Html, bottom: Int }
 
+// A name that's wider than a row is split.
 fn rows(sentence: Str) -> List<Text> {
-  wrapping.at_spaces(sentence, row_characters, word => F64(unicode.display_width(word)))
+  room = F64(column_width - indent) / type_size
+  breaks.wrap_with_measure(sentence, room, word => ink.width(word)).map(row => row.to_text())
 }
 
 fn column(thefts: [Theft], sleepers: Sleepers, x: Int, top: Int) -> Passage {
   var svg: Html = "", y = top
   for theft in thefts {
     time = clock_time(theft.minute)
-    svg.add("<text x='{x + 66}' y='{y + row_height}' text-anchor='end'>{time}</text>")
+    svg.add("<text x='{x + indent - 10}' y='{y + row_height}' text-anchor='end'>{time}</text>")
     for row in rows(report(theft, sleepers)) {
       y += row_height
-      svg.add("<text x='{x + 76}' y='{y}'>{row}</text>\n")
+      svg.add("<text x='{x + indent}' y='{y}'>{row}</text>\n")
     }
   }
 
@@ -103,7 +105,7 @@ pub fn draw(dawn: Dawn, sleepers: Sleepers, top: Int) -> Passage {
   svg: Html = """
     <path d="M70 {top - 4}H375M625 {top - 4}H930" stroke="{ink.black}"/>
     {ink.plain_line("THE NIGHT’S THEFTS", F64(top), 14.0, 240.0, ink.red)}
-    <g id="thefts" font-size="12.5" fill="{ink.black}">
+    <g id="thefts" font-size="{type_size}" fill="{ink.black}">
     {list}</g>
     {ink.plain_line(reckoning(dawn, sleepers), F64(bottom), 13.0, 880.0)}
     """
