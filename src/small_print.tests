@@ -26,3 +26,11 @@ test "every theft is printed, however many there are" {
   expect text.contains(">10.01 p.m.<") and text.contains(">5.59 a.m.<")
   expect passage.bottom > 240 * row_height
 }
+
+test "a name that reads from right to left is kept apart from its sleeper's share" {
+  hebrew = script.parse("sleepers אבי and דני\nblanket 400\nדני: roll 400")
+  passage = draw(night.perform(hebrew), hebrew.sleepers, 0)
+
+  // Without the left-to-right marks, a browser shows "0 ,אבי ft. 400 ,דני ft."
+  expect passage.svg.text().contains("At dawn: אבי\u{200e}, 0 ft. דני\u{200e}, 400 ft.")
+}
