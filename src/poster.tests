@@ -180,3 +180,21 @@ test "whatever the names and the title, the print is clear and complete" (
   printed = printed_lines(svg).map(line => line.text).join("")
   expect printed.replace(" ", "").contains(thefts.replace(" ", ""))
 }
+
+// By Unicode's rules, a number goes the way of the last letter or direction mark before it.
+test "every number on the poster reads from left to right, whatever the names" {
+  alphabet = each("אבי", "ليلى", "ﻟﻴﻠﻰ", "ܡܪܝܡ", "ހަސަން", "ߊߟߌ", "𞤀𞤣𞤢", "𐤀𐤁")
+  name = each("{alphabet}", "Aunt {alphabet}", "{alphabet} Smith", "({alphabet})")
+  cast = each("{name} and Bob", "Bob and {name}")
+  turns = "{name}: tuck 5 2 times\nBob: roll 5 2 times\n{name}: tuck 10"
+  svg = print(script.parse("sleepers {cast}\nblanket 10\n{turns}"))
+  expect svg.contains("2 tucks") and svg.contains("2 rolls")
+  for element in found(svg, "<text", "</text>") {
+    var is_leftward = false
+    for char in element.chars {
+      if char is 'a'..='z' | 'A'..='Z' | '\u{200e}' { is_leftward = false }
+      if alphabet.contains("{char}") { is_leftward = true }
+      expect not (char.is_digit() and is_leftward)
+    }
+  }
+}
