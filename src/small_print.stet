@@ -1,7 +1,7 @@
 // Reports the night's thefts, without comment.
 import markup
 import extra/ucd/breaks
-import ./flourish { Shape }
+import ./flourish { Shape, Side }
 import ./ink
 import ./night { Dawn, Goods, Theft }
 import ./schedule { clock_time }
@@ -46,15 +46,28 @@ fn inventory(goods: Goods) -> Text {
 
 fn in_feet(feet: Int) -> Text { "{feet.with_commas()} ft" }
 
+// Unicode keeps these ranges for Hebrew, Arabic and the other scripts that run from right to left.
+fn is_right_to_left(char: Char) -> Bool {
+  char is '\u{590}'..='\u{8ff}' | '\u{fb1d}'..='\u{fdff}' | '\u{fe70}'..='\u{fefe}'
+    or char is '\u{10800}'..='\u{10fff}' | '\u{1e800}'..='\u{1efff}'
+}
+
+// Such a name ends with a left-to-right mark, or it would pull the next number in front of it.
+fn printed_name(sleepers: Sleepers, side: Side) -> Text {
+  name = sleepers.name(side)
+  if name.chars.any(is_right_to_left) { "{name}\u{200e}" } else { name }
+}
+
 fn report(theft: Theft, sleepers: Sleepers) -> Text {
-  (thief, victim) = (sleepers.name(theft.thief), sleepers.name(theft.thief.other()))
+  (thief, victim) =
+    (printed_name(sleepers, theft.thief), printed_name(sleepers, theft.thief.other()))
   "{thief} took {in_feet(theft.feet)} from {victim}: {inventory(theft.goods)}."
 }
 
 fn reckoning(dawn: Dawn, sleepers: Sleepers) -> Text {
   blanket = dawn.blanket
-  "At dawn: {sleepers.left}, {in_feet(blanket.left.feet())}. "
-    + "{sleepers.right}, {in_feet(blanket.right.feet())}. "
+  "At dawn: {printed_name(sleepers, :left)}, {in_feet(blanket.left.feet())}. "
+    + "{printed_name(sleepers, :right)}, {in_feet(blanket.right.feet())}. "
     + "Slack, {in_feet(blanket.slack)}. In all, {in_feet(blanket.length)}, as at bedtime."
 }
 
