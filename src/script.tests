@@ -146,6 +146,10 @@ test "a sleeper may be named after a word of the language" {
   expect script.turns.map(turn => turn.side) == [:right, :left]
 }
 
+test "a habit called time can follow a comma" {
+  expect movements("habit time: snore\nAnn: kick left 1, time") == [:kick(1), :snore]
+}
+
 test "repeats nest" {
   expect parse("{bed}repeat 2 times\nAnn: snore\nrepeat 2\nOld Bob: snore\nend\nend").order
     == [0, 1, 1, 0, 1, 1]
