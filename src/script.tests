@@ -150,6 +150,26 @@ test "a habit called time can follow a comma" {
   expect movements("habit time: snore\nAnn: kick left 1, time") == [:kick(1), :snore]
 }
 
+// Every word of the language but the movements, which a habit can't be named after.
+const keywords = "night sleepers and blanket pace habit repeat until morning end left right "
+  + "foot feet degree degrees minute minutes time times 2"
+
+test "a habit's name makes no difference to what it does, wherever it's used" {
+  name = each(keywords.words().list())
+  before = each(
+    "roll 1",
+    "roll 1 left 2",
+    "coil left 1",
+    "kick left 1",
+    "mutter \"a\"",
+    "snore 2 times",
+    "it",
+  )
+  after = each("", " 1 time", " 2 times", ", it")
+  text = "habit it: tuck 9\nAnn: it{after}, {before}, it{after}"
+  expect movements(text.replace(" it", " {name}")) == movements(text)
+}
+
 test "repeats nest" {
   expect parse("{bed}repeat 2 times\nAnn: snore\nrepeat 2\nOld Bob: snore\nend\nend").order
     == [0, 1, 1, 0, 1, 1]
