@@ -136,6 +136,7 @@ pub fn Line.amount(edit self, unit: Str, units: Str, least: Int, most: Int) -> I
 
 // Takes a count such as "3 times", or returns 1 if there's none.
 pub fn Line.times(edit self, most: Int) -> Int {
+  if @tokens.first() is some(:comma) { return 1 }  // What follows may be a habit called "time".
   if @tokens.get(1) is some(:word(word)) and word.lower_ascii() is "times" | "time" {
     return @amount("time", "times", 1, most)
   }
