@@ -183,6 +183,13 @@ test "morning stops the last round wherever it has got to" {
   expect_mistake("{bed}{night}pace 1", 8, "before the first turn")
 }
 
+test "a turn after 'until morning' isn't put down to the pace" {
+  expect parse("{bed}until morning\nAnn: snore\nend\nAnn: snore") fails Mistake {
+    line: 6,
+    complaint: "Morning comes first. No turn can follow 'until morning'.",
+  }
+}
+
 test "a repeat that outlasts the night is refused" {
   expect parse("{bed}repeat 48\nAnn: snore\nend").order.size == 48
   expect_mistake("{bed}repeat 49\nAnn: snore\nend", 3, "Morning comes first")
