@@ -23,7 +23,12 @@ pub type Repeat = times(Int) | until_morning
 type Block { line: Int, start: Size, repeat: Repeat }
 
 // `order` has the position in the script of each turn that's taken.
-pub type Schedule { pub readonly pace: Pace, pub readonly order: List<Size>, blocks: List<Block> }
+pub type Schedule {
+  pub readonly pace: Pace,
+  pub readonly order: List<Size>,
+  blocks: List<Block>,
+  is_over: Bool = false,  // An `until morning` has taken the rest of the night.
+}
   // Every turn begins before morning.
   claim (@order.size - 1) * @pace < night_minutes
 
@@ -44,9 +49,13 @@ pub fn Schedule.set_pace(edit self, line: Line, pace: Pace) {
 fn Schedule.turns_left(self) -> Int { night_minutes.ceil_div(@pace) - @order.size }
 
 fn Schedule.overslept(self, line: Int) -> Mistake {
+  if @is_over {
+    return Mistake { line, complaint: "Morning comes first. No turn can follow 'until morning'." }
+  }
+
   turns = night_minutes.ceil_div(@pace).with_noun("turn", "turns")
   minutes = @pace.with_noun("minute", "minutes")
-  advice = if @pace > 1 { " For more, begin with: pace 1 minute" } else { "" }
+  advice = if @pace > 1 { " For more, shorten the pace, as in: pace 1 minute" } else { "" }
   Mistake { line, complaint: "Morning comes first. The night holds {turns} of {minutes}.{advice}" }
 }
 
@@ -77,6 +86,7 @@ pub fn Schedule.close(edit self, line: Line) {
 
   if more > @turns_left() { fail @overslept(block.line) }
   for at in 0..more { @order.push(round[at % round.size]) }
+  if block.repeat is :until_morning { @is_over = true }
 }
 
 pub fn Schedule.finish(self) -> List<Size> {

@@ -179,7 +179,7 @@ test "morning stops the last round wherever it has got to" {
   night = "Ann: snore\nuntil morning\nOld Bob: snore\nAnn: snore\nend\n"
   expect parse("{bed}{night}").order.size == 48
   expect parse("{bed}pace 140 minutes\n{night}").order == [0, 1, 2, 1]
-  expect_mistake("{bed}{night}Ann: snore", 8, "48 turns of 10 minutes")
+  expect_mistake("{bed}{night}Ann: snore", 8, "No turn can follow")
   expect_mistake("{bed}{night}pace 1", 8, "before the first turn")
 }
 
@@ -192,7 +192,11 @@ test "a turn after 'until morning' isn't put down to the pace" {
 
 test "a repeat that outlasts the night is refused" {
   expect parse("{bed}repeat 48\nAnn: snore\nend").order.size == 48
-  expect_mistake("{bed}repeat 49\nAnn: snore\nend", 3, "Morning comes first")
+  expect_mistake(
+    "{bed}repeat 49\nAnn: snore\nend",
+    3,
+    "Morning comes first. The night holds 48 turns of 10 minutes",
+  )
 }
 
 const every_part = """
