@@ -48,3 +48,50 @@ test "a faster pace is advised just when it would help" (pace: Pace, steps: Step
     return
   }
 }
+
+// A repeat that's under way. `start` is where its line is, and `round` counts from 1.
+data Running { start: Size, round: Int }
+
+// Steps through the lines by the clock, and returns which of the written turns are taken. Morning
+// may only interrupt an `until morning` that has been round once.
+fn model_order(pace: Pace, lines: [Step]) -> List<Size>? {
+  var order = List<Size>(), running = List<Running>(), at = 0
+  while at < lines.size {
+    is_night = order.size * pace < 8 * 60
+    match lines[at] {
+      :turn if is_night => order.push(lines[..at].count(step => step is :turn))
+      :turn => {
+        may_stop = running.any(each => lines[each.start] is :until_morning and each.round > 1)
+        if not may_stop { return none }
+      }
+      :repeat(_) | :until_morning => running.push(Running { start: at, round: 1 })
+      :end => {
+        Running { start, round } = running.pop() else panic("the lines are balanced")
+        goes_again = if lines[start] is :repeat(count) { round < count } else { is_night }
+        if goes_again {
+          running.push(Running { start, round: round + 1 })
+          at = start
+        }
+      }
+    }
+
+    at += 1
+  }
+
+  order
+}
+
+test "the turns match a model that steps through the night" (pace: Pace, steps: Steps) {
+  lines = balanced(steps)
+  parsed = script.parse(night(pace, lines)) catch mistake {
+    expect model_order(pace, lines) is none and mistake.complaint.starts_with("Morning comes first")
+    return
+  }
+
+  expect model_order(pace, lines) == parsed.order
+}
+
+test "a first round that doesn't fit is refused, at the turn that's too late" {
+  lines = [each(Step.until_morning, Step.repeat(2)), :turn, :turn, :turn, :end]
+  expect script.parse(night(240, lines)) fails Mistake { line: 7, .. }
+}
