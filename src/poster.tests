@@ -165,6 +165,11 @@ fn spelled(first: Char, runs: Runs) -> Text {
   name.first_items(100).map(char => "{char}").join("")
 }
 
+test "no character is wider than the room that's left for it" {
+  runs: Runs = [(each(0..=100), 100)]
+  expect_clear_print(feud(spelled('T', runs), spelled('X', runs), spelled('Y', runs)))
+}
+
 test "whatever the names and the title, the print is clear and complete" (
   title: Runs,
   left: Runs,
