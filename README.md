@@ -56,7 +56,7 @@ A `habit` names some movements, and may use earlier habits. Any movement or habi
 - A movement uses the slack first, and gets all that it asks for or else the whole blanket. It robs nobody while the slack is enough, and takes only from the newest end of the other's drawing.
 - What a movement gains goes into one new flourish of the shape asked for, which sets off the way that the sleeper faced. Their earlier flourishes are left alone.
 - The blanket at dawn is what all the movements of all the turns come to, in order.
-- The night's record has one theft for each turn in which the other sleeper lost something, in order, and no others. Each has that turn's minute and sleeper, the feet that were lost, and just the flourishes that were lost or shortened. Nobody is said to have got away with more than they hold at dawn.
+- The night's record has one theft for each turn in which the other sleeper lost something, in order, and no others. Each has that turn's minute and sleeper, the feet that were lost, and just the flourishes that were lost or shortened. What a sleeper is said to have stolen, less what was stolen from them, is never more than they hold at dawn.
 - The blanket is laid out as one chain with four links for each foot. It runs through the left drawing from its newest flourish, then the slack, and then the right drawing from its oldest. Only coils are joined into one.
 - The fair draw is chosen for the bill just when the shares are equal and not nothing, and the icicle just when one sleeper alone has nothing. The statues, the shiver and the martyr follow their rules in NOTES.md too.
 - The speciality that's chosen for a drawing is one that took at least as many feet as any other, and the pose that's chosen for a sleeper is cold just when they have less than the other.
@@ -64,10 +64,12 @@ A `habit` names some movements, and may use earlier habits. Any movement or habi
 **Where the proofs stop.** They begin with the turns as they've been read, and end before anything is written as SVG. They don't say how far a roll turns its sleeper, which way a robbed sleeper faces, or which way each link of a shape points. Nor do they rule out a panic, or limit time and memory.
 
 **Only tested:**
-- What a script's words mean, which line is the one at fault, and that a damaged script ends in a poster or an announcement. Habits are compared with a model that writes each one out.
+- What a script's words mean, which line is the one at fault, and that a damaged script ends in a poster or an announcement. Habits are compared with a model that writes each one out, and repeats with one that steps through the night.
 - The shapes and the turning, and that each link is a quarter of a foot.
 - That the record reaches the small print, with the right times, names and goods. Generated nights without letters are compared with a model that moves a foot at a time, and letters have examples.
 - That the bill prints each name with its own title, and that each sleeper is drawn at their own end, with the whole blanket in view.
+- That no line of type meets another or crosses the border, by the widths of Times for ASCII and a few other characters. A viewer that uses a wider font may differ.
+- That a poster isn't saved over its script, which test/own_script.py tries through links and pipes.
 - That the SVG's blanket is in one piece of the right length, which test/posters.py measures.
 - Time and memory. test/long_scripts.py runs scripts of up to about 1 MB, built to be costly. The fullest night takes about a second and 330 MB. Beyond that, memory grows with the script, by about 60 times its size in the worst case that we measured.
 
