@@ -14,7 +14,8 @@ pub const typeface = "'Times New Roman', 'Liberation Serif', Times, serif"
 // The most ems that a character takes in the typeface, bold or not.
 table ems_at_most(char: Char) -> F64 {
   ' ' or ',' or '.'                      => 0.25
-  'f' or 'i' or 'j' or 'l' or 't' or '\'' or '-' or ':' or '’' => 0.34
+  'f' or 'i' or 'j' or 'l' or 't'        => 0.34
+  '\'' or '’' or '-' or ':'              => 0.34
   'I' or 'c' or 'e' or 'r' or 's' or 'z' => 0.45
   'm' or 'w'                             => 0.84
   'a'..='z' or '0'..='9'                 => 0.56

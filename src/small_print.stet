@@ -1,6 +1,7 @@
 // Reports the night's thefts, without comment.
 import markup
-import extra/ucd/breaks
+import unicode
+import unicode/wrapping
 import ./flourish { Shape, Side }
 import ./ink
 import ./night { Dawn, Goods, Theft }
@@ -79,10 +80,27 @@ const indent = 76  // from a column's edge to its reports, past the times
 // Some print, and the y that it reaches down to.
 pub data Passage { svg: Html, bottom: Int }
 
-// A name that's wider than a row is split.
+// Puts a space in a word wherever it would overflow a row of `room` ems.
+fn broken_up(word: Str, room: F64) -> Text {
+  var pieces = "", used = 0.0
+  for letter in unicode.graphemes(word) {
+    width = ink.width(letter)
+    if used + width > room {
+      pieces.push(' ')
+      used = 0.0
+    }
+
+    pieces.add(letter)
+    used += width
+  }
+
+  pieces
+}
+
 fn rows(sentence: Str) -> List<Text> {
   room = F64(column_width - indent) / type_size
-  breaks.wrap_with_measure(sentence, room, word => ink.width(word)).map(row => row.to_text())
+  words = sentence.words().map(word => broken_up(word, room))
+  wrapping.at_spaces(words.join(" "), room, word => ink.width(word))
 }
 
 fn column(thefts: [Theft], sleepers: Sleepers, x: Int, top: Int) -> Passage {
