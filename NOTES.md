@@ -1,22 +1,25 @@
 # Notes
 
 ## Open questions about the spec
-- **Must the turns alternate?** We let one sleeper take several in a row, since the other may be fast asleep.
-- **What if the other's drawing runs out too?** The movement gets what there is, and the rest of it isn't drawn. That's no mistake in the script: it's how most nights end.
-- **When is morning?** At six, eight hours after bedtime. A script with more turns than fit is refused, rather than cut short.
-- **Must the first round of `until morning` fit?** We say yes, so that no written turn is silently left out. So an `until morning` around 20 turns, even from a `repeat`, is refused when the night has room for 16. It could stop at six instead, as later rounds do.
-- **May there be limits?** The spec gives none. We stop at 100,000 feet, a poster of up to about 40 MB, 10,000 movements in a turn, since habits multiply, and 100 characters in a sleeper's name, since every theft prints it. A script may be any length, and 10 MB of it can take 530 MB of memory. So may a title, though one of some hundreds of characters is too small to read.
-- **May a sleeper hide part of the drawing?** They lie on top of it at their own end, so a small tuck can be hidden altogether. They could be drawn under the blanket, or smaller.
+- **May the hour of `--at` begin with a zero?** We take `01:30 am` as 1.30 a.m., since clocks show it so. An hour of three digits is refused.
+- **Does a line's number in the diary have commas?** We write `line 1004`, as the ringmaster does. On the poster, only feet have them.
 
 ## Rules that must always hold
-1. The blanket always keeps its length: the slack and the two drawings add up to it, and so does the blanket on the poster.
-2. The blanket stays in one piece, with a sleeper at each end.
+1. The blanket always keeps its length: the slack and the two drawings add up to it, and so does the blanket on the poster and in each frame, at every moment shown.
+2. The blanket stays in one piece, with a sleeper at each end, at every moment shown.
 3. Nobody is robbed while there's slack. After that, the victim loses just what the thief gains, newest flourish first.
-4. The poster tells the truth: every theft is in the small print, and a draw is only billed as fair if it's exact.
-5. The same script gives the same poster.
-6. Every script ends in a poster, or in an announcement that names the line at fault.
+4. The poster and the diary tell the truth: every theft so far is reported, and a draw is only billed as fair if it's exact.
+5. The same script and options give the same poster or diary.
+6. Every script ends in a poster or a diary, or in an announcement that names the line at fault. The whole script is checked, whatever time is shown.
+7. Looking never changes the night. Any moment shows just what the script would leave if its turns stopped there, and the diary, the frames and the poster agree.
 
 ## Other rules that a user would notice
+- Turns needn't alternate. One sleeper may take several in a row.
+- If the other's drawing runs out too, a movement gets what there is, and the rest of it isn't drawn. That's no mistake in the script.
+- Morning is at six, eight hours after bedtime. A script with more turns than fit is refused, and not cut short.
+- The first round of `until morning` must fit, so that no written turn is silently left out. An `until morning` around 20 turns, even from a `repeat`, is refused when the night has room for 16.
+- The limits are 100,000 feet of blanket, 10,000 movements in a turn and 100 characters in a sleeper's name. A script may be any length. So may a title, though one of some hundreds of characters is too small to read.
+- A sleeper lies on top of the drawing at their own end, and may hide a small flourish altogether.
 - A robbed roll or letter stops short, and a robbed tuck or coil is pulled tighter. A sleeper who loses a whole flourish faces as they did when they began it.
 - Only kicks and bent rolls change the way that a sleeper faces.
 - A sleeper who faces left writes from the last letter to the first, so that it reads properly. They lose the first letters first.
@@ -26,5 +29,9 @@
 - `until morning` may stop partway through any round but its first, and no turn can follow it. A turn counts if it begins before six.
 - `sleepers`, `blanket` and `pace` come before the first turn. The last `pace` wins, but a second title, pair of sleepers or blanket is a mistake.
 - Capitals make no difference to a name or a word, except that the Turkish ı and İ have to be written the same way each time. A sleeper's name may have several words, but not "and".
-- Only the first mistake is announced, and no poster is written. An unclosed or overlong repeat is blamed on its first line, but if morning comes in its first round, the blame falls on the turn that's too late.
-- A poster is never saved over its script, or over an exact copy, even if the script came through a pipe.
+- Only the first mistake is announced, and nothing is written. An unclosed or overlong repeat is blamed on its first line, but if morning comes in its first round, the blame falls on the turn that's too late.
+- A poster or a diary is never saved over its script, or over an exact copy, even if the script came through a pipe.
+- `--at` counts the turns that begin at or before its time, each of them whole. 6.00 a.m. is dawn, and any earlier time has a moon. A wrong time is refused before the script is read.
+- A sleeper's finest hour is the earliest of the turns that count after which their share was greatest. One who never held any has none.
+- In the diary, a turn in a repeat has its own line's number each time, and a turn that uses a habit has the turn's and not the habit's. What it got includes what it stole.
+- A frame always has a moon, since every turn begins before six. A long name in its caption is wrapped. If neither sleeper has a finest hour, `--finest` adds nothing.
