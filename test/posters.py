@@ -1,5 +1,6 @@
 #!/usr/bin/env python3
 """Runs the built program on the example nights and on extreme ones, and measures each poster."""
+import hashlib
 import itertools
 import math
 import os
@@ -19,6 +20,14 @@ until morning
 end
 """
 SMALLEST = 'night "</text>]]>&"\nsleepers Zoë <b> and O\'Hara\nblanket 1\n'
+
+# How the SHA-256 of each example's poster begins. A new option mustn't change them.
+DIGESTS = {
+    "fair-draw": "51384f0885a9e4bf",
+    "goodnight": "329e209fce741414",
+    "icicle": "e628a35391790d60",
+    "loops": "0bf34f5d94d6c527",
+}
 
 
 def run(script):
@@ -60,6 +69,10 @@ nights = sorted((pathlib.Path(__file__).resolve().parent.parent / "nights").glob
 assert nights
 for script in [night.read_text() for night in nights] + [SMALLEST, LARGEST]:
     check(script)
+
+for night in nights:
+    digest = hashlib.sha256(run(night.read_text()).stdout).hexdigest()
+    assert digest.startswith(DIGESTS[night.stem]), f"the poster for {night.name} has changed"
 
 refused = run(LARGEST.replace("100000", "100001"))
 assert (refused.returncode, refused.stdout) == (1, b"") and b"on line 3." in refused.stderr
