@@ -1,4 +1,4 @@
-// Where the blanket lies at dawn. It's laid as one chain of equal links, and a shape can only
+// Where the blanket lies. It's laid as one chain of equal links, and a shape can only
 // choose which way each link points. So no shape can tear the blanket or stretch it.
 //
 // Distances are in feet, y is up, and directions are in radians anticlockwise from the right.

@@ -2,6 +2,7 @@
 import ./blanket { Blanket, Drawing, is_extended, is_remnant }
 import ./flourish { Flourish, Shape, Side, writes_backwards }
 import ./movement { Movement }
+import ./schedule { Minute, dawn }
 import ./script { Script, Turn }
 
 // The flourishes that were pulled right out, newest first, and then one that was only shortened.
@@ -10,7 +11,8 @@ pub data Goods { whole: List<Shape>, part: Shape? }
 // All that one turn took from the other sleeper. `minute` is how long after bedtime it began.
 pub data Theft { minute: Int, thief: Side, feet: Int, goods: Goods }
 
-pub data Dawn { blanket: Blanket, thefts: List<Theft> }
+// The night as it stands at `minute`.
+pub data Record { minute: Minute, blanket: Blanket, thefts: List<Theft> }
 
 // Whether the goods are just what has gone from a drawing: every flourish that's missing, and the
 // one that's shorter than it was. The rest are as they were.
@@ -179,21 +181,30 @@ spec fn net_takings(thefts: [Theft]) -> Int {
   thefts.sum(theft => if theft.thief == :left { theft.feet } else { -theft.feet })
 }
 
-pub fn perform(script: Script) -> Dawn {
-  claim result.blanket.length == script.length
+// How many of the script's turns count at this time.
+fn turns_begun(script: Script, minute: Minute) -> Size {
+  claim result <= script.order.size
+  claim every taken in 0..script.order.size { (taken < result) == (taken * script.pace <= minute) }
 
-  // Dawn is what every movement of every turn comes to, and the record is true to it.
-  claim after_turns(script, script.order.size) == result.blanket
-  claim is_full_record(result.thefts, script, script.order.size)
+  min(minute / script.pace + 1, script.order.size)
+}
 
-  // Nobody is accused on a night that ends with blanket to spare.
+// Takes the turns that begin at or before `minute`, each of them whole.
+pub fn perform(script: Script, minute: Minute = dawn) -> Record {
+  claim result.minute == minute and result.blanket.length == script.length
+
+  // The blanket is what every movement of those turns comes to, and the record is true to it.
+  claim after_turns(script, turns_begun(script, minute)) == result.blanket
+  claim is_full_record(result.thefts, script, turns_begun(script, minute))
+
+  // Nobody is accused while there's blanket to spare.
   claim result.blanket.slack == 0 or result.thefts.is_empty()
 
-  // Nobody is said to have got away with more than they hold at dawn.
+  // Nobody is said to have got away with more than they hold.
   claim -result.blanket.right.total() <= net_takings(result.thefts) <= result.blanket.left.total()
 
   var blanket = Blanket(script.length), thefts = List<Theft>()
-  for taken, position in script.order {
+  for taken, position in script.order[..turns_begun(script, minute)] {
     invariant after_turns(script, taken) == blanket
     invariant is_full_record(thefts, script, taken)
     invariant blanket.slack == 0 or thefts.is_empty()
@@ -206,5 +217,5 @@ pub fn perform(script: Script) -> Dawn {
     if outcome is some(theft) { thefts.push(theft) }
   }
 
-  Dawn { blanket, thefts }
+  Record { minute, blanket, thefts }
 }

@@ -25,3 +25,11 @@ test "a word is stolen a letter at a time" {
   expect thefts("Bob: mutter \"is\"\nAnn: tuck 99")[0].goods
     == Goods { whole: [:letter(:s)], part: :letter(:i) }
 }
+
+test "a turn counts, whole, from the minute that it begins" {
+  parsed = script.parse("sleepers Ann and Bob\nblanket 100\nAnn: roll 60\nBob: roll 25 2 times")
+  (minute, feet, robberies): (Minute, Int, Int) = each((0, 0, 0), (9, 0, 0), (10, 50, 1))
+  record = perform(parsed, minute)
+  expect record.blanket.left.feet() == min(60, 100 - feet) and record.blanket.right.feet() == feet
+  expect record.thefts.size == robberies
+}

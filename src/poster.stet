@@ -49,9 +49,9 @@ fn masthead(title: Str) -> Html {
 pub fn print(script: Script) -> Text uses nothing {
   claim terminates
 
-  dawn = night.perform(script)
+  record = night.perform(script)
   title = script.title else "{script.sleepers.left} and {script.sleepers.right}"
-  thefts = small_print.draw(dawn, script.sleepers, 1526)
+  thefts = small_print.draw(record, script.sleepers, 1526)
   height = thefts.bottom + 56
   svg: Html = """
     <svg xmlns="http://www.w3.org/2000/svg" viewBox="0 0 1000 {height}"
@@ -59,8 +59,8 @@ pub fn print(script: Script) -> Text uses nothing {
     <title>The Great Blanket Act: {title}</title>
     {border(height)}
     {masthead(title)}
-    {stage.draw(dawn.blanket)}
-    {billing.draw(dawn.blanket, script.sleepers)}
+    {stage.draw(record.blanket)}
+    {billing.draw(record.blanket, script.sleepers)}
     {thefts.svg}
     </svg>
 

@@ -5,6 +5,11 @@ import ./ringmaster { Mistake }
 const bedtime_hour = 22
 pub const night_minutes = 8 * 60
 
+// A time of night, in minutes after bedtime.
+pub type Minute = Int where 0 <= it <= night_minutes
+
+pub const dawn: Minute = night_minutes
+
 // The minutes that each turn takes.
 pub type Pace = Int where 1 <= it <= night_minutes
 

@@ -4,8 +4,8 @@ import unicode
 import unicode/wrapping
 import ./flourish { Shape, Side }
 import ./ink
-import ./night { Dawn, Goods, Theft }
-import ./schedule { clock_time }
+import ./night { Record, Goods, Theft }
+import ./schedule { clock_time, dawn }
 import ./script { Sleepers }
 
 table noun(shape: Shape) -> Str {
@@ -65,9 +65,10 @@ fn report(theft: Theft, sleepers: Sleepers) -> Text {
   "{thief} took {in_feet(theft.feet)} from {victim}: {inventory(theft.goods)}."
 }
 
-fn reckoning(dawn: Dawn, sleepers: Sleepers) -> Text {
-  blanket = dawn.blanket
-  "At dawn: {printed_name(sleepers, :left)}, {in_feet(blanket.left.feet())}. "
+fn reckoning(record: Record, sleepers: Sleepers) -> Text {
+  blanket = record.blanket
+  time = if record.minute == dawn { "dawn" } else { clock_time(record.minute) }
+  "At {time}: {printed_name(sleepers, :left)}, {in_feet(blanket.left.feet())}. "
     + "{printed_name(sleepers, :right)}, {in_feet(blanket.right.feet())}. "
     + "Slack, {in_feet(blanket.slack)}. In all, {in_feet(blanket.length)}, as at bedtime."
 }
@@ -118,12 +119,12 @@ fn column(thefts: [Theft], sleepers: Sleepers, x: Int, top: Int) -> Passage {
 }
 
 // No theft is left out, so this takes as much of the poster below `top` as it needs.
-pub fn draw(dawn: Dawn, sleepers: Sleepers, top: Int) -> Passage {
+pub fn draw(record: Record, sleepers: Sleepers, top: Int) -> Passage {
   var list: Html = "", bottom = top + 10 + row_height
-  if dawn.thefts.is_empty() {
+  if record.thefts.is_empty() {
     list = "<text x='500' y='{bottom}' text-anchor='middle'>None.</text>"
   } else {
-    columns = dawn.thefts.chunks(dawn.thefts.size.ceil_div(2)).list()
+    columns = record.thefts.chunks(record.thefts.size.ceil_div(2)).list()
     for at, thefts in columns {
       x = 500 - columns.size * column_width / 2 + at * column_width
       passage = column(thefts, sleepers, x, top + 10)
@@ -138,7 +139,7 @@ pub fn draw(dawn: Dawn, sleepers: Sleepers, top: Int) -> Passage {
     {ink.plain_line("THE NIGHT’S THEFTS", F64(top), 14.0, 240.0, ink.red)}
     <g id="thefts" font-size="{type_size}" fill="{ink.black}">
     {list}</g>
-    {ink.plain_line(reckoning(dawn, sleepers), F64(bottom), 13.0, 880.0)}
+    {ink.plain_line(reckoning(record, sleepers), F64(bottom), 13.0, 880.0)}
     """
   Passage { svg, bottom }
 }

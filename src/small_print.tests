@@ -34,3 +34,10 @@ test "a name that reads from right to left is kept apart from its sleeper's shar
   // Without the left-to-right marks, a browser shows "0 ,אבי ft. 400 ,דני ft."
   expect passage.svg.text().contains("At dawn: אבי\u{200e}, 0 ft. דני\u{200e}, 400 ft.")
 }
+
+test "the last line gives the time, unless it's dawn" {
+  parsed = script.parse("sleepers Ann and Bob\nblanket 9")
+  expect reckoning(night.perform(parsed, 220), sleepers).starts_with("At 1.40 a.m.: Ann, 0 ft.")
+  expect reckoning(night.perform(parsed, 479), sleepers).starts_with("At 5.59 a.m.: Ann, 0 ft.")
+  expect reckoning(night.perform(parsed, 480), sleepers).starts_with("At dawn: Ann, 0 ft.")
+}
