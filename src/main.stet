@@ -1,19 +1,24 @@
-// blanket [NIGHT] [-o POSTER]
+// blanket [NIGHT] [-o POSTER] [--at TIME]
 //
 // Exits with 1 for a mistake in the script, and with 2 for a wrong option or a file's failure.
 import cli
 import io
+import system
 import ./poster
 import ./ringmaster
+import ./schedule { Minute, dawn, read_time }
 import ./script
 
 // Performs a night's sleep, and writes the dawn as an SVG circus poster.
 data Options {
   night: cli.FileOrDash?,  // the script (default: standard input)
   out: cli.FileOrDash?,    // where to save the poster (default: standard output)
+  at: cli.AnyText?,        // show the night at this time, such as 1.40am (default: dawn)
 }
 
-Options is cli.Cli { night as "NIGHT", out as "-o --out POSTER" }
+Options is cli.Cli {
+  night as "NIGHT", out as "-o --out POSTER", at as "--at TIME"
+}
 
 // A script that comes through a pipe has no name, so it's known by what it says.
 fn holds_script(path: Path, source: [u8]) -> Bool {
@@ -21,14 +26,14 @@ fn holds_script(path: Path, source: [u8]) -> Bool {
   stat.kind == :file and stat.size == source.size and io.read(path) == source
 }
 
-fn run(night: Path?, out: Path?) -> u8 {
+fn run(night: Path?, out: Path?, minute: Minute) -> u8 {
   source = io.reader_or_stdin(night).read_all()
   parsed = script.parse(source) catch mistake {
     io.print_error(ringmaster.announce(mistake, source))
     return 1
   }
 
-  svg = poster.print(parsed)
+  svg = poster.print(parsed, minute)
   if out is some(path) and holds_script(path, source) {
     return io.report(2, "blanket: the poster would be pasted over its own script")
   }
@@ -37,7 +42,14 @@ fn run(night: Path?, out: Path?) -> u8 {
   0
 }
 
+fn refuse_time(time: Str) -> u8 {
+  complaint = "--at takes a time from 10pm to 6am, such as 1.40am, and not '{time}'"
+  io.report(2, "blanket: {system.unquoted_line(complaint)}")
+}
+
 fn main() -> u8 {
   options = cli.read<Options>("blanket") catch e { return cli.report(e) }
-  run(options.night?.path(), options.out?.path()) catch e { io.report(2, "blanket: {e}") }
+  var minute = dawn
+  if options.at?.text() is some(time) { minute = read_time(time) else return refuse_time(time) }
+  run(options.night?.path(), options.out?.path(), minute) catch e { io.report(2, "blanket: {e}") }
 }

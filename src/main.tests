@@ -61,3 +61,24 @@ test "a script on standard input isn't replaced by its poster" with scenarios {
     expect read_file("good") == good
   })
 }
+
+test "--at shows an earlier time, and at six changes nothing" with scenarios {
+  with_tool(() => {
+    early = run_command("good --at '10:09 PM'")
+    expect early.exit_code == 0 and early.stdout.contains("At 10.09 p.m.: Ann, 0 ft. Bob, 9 ft.")
+    expect run_command("good --at 6am") == run_command("good")
+  })
+}
+
+test "a wrong time exits with 2 and is quoted, whatever the script" with scenarios {
+  with_tool(() => {
+    for time in ["6.01am", "9.59 pm", "-1am", "", "half past one"] {
+      stderr = "blanket: --at takes a time from 10pm to 6am, such as 1.40am, and not '{time}'\n"
+      for rest in ["good", "bad", "good -o old"] {
+        expect run_command("--at '{time}' {rest}") == CommandResult { exit_code: 2, stderr }
+      }
+    }
+
+    expect read_file("old") == "old"
+  })
+}

@@ -5,6 +5,7 @@ import ./billing
 import ./headline { Placing }
 import ./ink { black, cream, gold, navy, paper, red }
 import ./night
+import ./schedule { Minute, dawn }
 import ./script { Script }
 import ./small_print
 import ./stage
@@ -46,10 +47,10 @@ fn masthead(title: Str) -> Html {
 }
 
 // This can't reach a clock, a file or a random number, so a script always gives the same poster.
-pub fn print(script: Script) -> Text uses nothing {
+pub fn print(script: Script, minute: Minute = dawn) -> Text uses nothing {
   claim terminates
 
-  record = night.perform(script)
+  record = night.perform(script, minute)
   title = script.title else "{script.sleepers.left} and {script.sleepers.right}"
   thefts = small_print.draw(record, script.sleepers, 1526)
   height = thefts.bottom + 56
@@ -59,7 +60,7 @@ pub fn print(script: Script) -> Text uses nothing {
     <title>The Great Blanket Act: {title}</title>
     {border(height)}
     {masthead(title)}
-    {stage.draw(record.blanket)}
+    {stage.draw(record.blanket, minute)}
     {billing.draw(record.blanket, script.sleepers)}
     {thefts.svg}
     </svg>

@@ -15,10 +15,10 @@ test "Arthur ends as the Human Icicle" {
 test "the fair draw is fair in its shares and in its thefts" {
   parsed = script.parse(fair_draw)
   expect print(parsed).contains("A PERFECTLY FAIR DRAW")
-  dawn = night.perform(parsed)
+  record = night.perform(parsed)
   for side in Side.all {
-    expect dawn.blanket.drawing(side).feet() == 514
-    expect dawn.thefts.filter(theft => theft.thief == side).sum(theft => theft.feet) == 240
+    expect record.blanket.drawing(side).feet() == 514
+    expect record.thefts.filter(theft => theft.thief == side).sum(theft => theft.feet) == 240
   }
 }
 
@@ -63,6 +63,7 @@ type Acts = List<Act> where 1 <= it.size <= 4
 type Turns = List<(Side, Acts)> where it.size <= 12
 type Length = Int where 1 <= it <= 40
 type Pace = Int where 1 <= it <= 40
+type Last = Int where 0 <= it < 12  // the position of the last turn that counts
 
 // One foot of a drawing. `flourish` tells its flourish from all the others.
 data Foot { flourish: Int, noun: Text }
@@ -202,4 +203,45 @@ test "every number on the poster reads from left to right, whatever the names" {
       expect not (char.is_digit() and is_leftward)
     }
   }
+}
+
+test "a moon takes the sun's place until dawn" {
+  minute = each(0, 479, 480)
+  svg = print(script.parse(icicle), minute)
+  expect svg.contains("The moon") == (minute < 480)
+  expect svg.contains(`cy="1075"`) == (minute == 480)
+}
+
+test "the bill and the thefts follow from the turns so far" {
+  svg = print(script.parse(icicle), 19)
+  expect svg.contains("ARTHUR as THE PRIZE DAHLIA and, under a single corner, MABEL as THE HUMAN")
+  expect thefts_printed(svg) == "None."
+  expect svg.contains("At 10.19 p.m.: Mabel, 0 ft. Arthur, 330 ft. Slack, 570 ft. In all, 900 ft")
+}
+
+fn written(length: Length, pace: Pace, turns: [(Side, Acts)]) -> Script {
+  lines = turns.map(((side, acts)) => {
+    "{if side == :left { "Ann" } else { "Bob" }}: {acts.map(act => act.text).join(", ")}"
+  })
+
+  script.parse("sleepers Ann and Bob\nblanket {length}\npace {pace}\n{lines.join("\n")}")
+}
+
+// The poster, less the sun or moon and the time in its last line.
+fn timeless(svg: Str) -> Text {
+  sky = found(svg, `<g clip-path="url(#sky)"`, `<g transform="translate(500 687)`)[0]
+  time = found(svg, ">At ", ":")[0]
+  svg.replace(sky, "").replace(">At {time}:", ">")
+}
+
+test "a moment shows what the script would leave if its turns stopped there" (
+  length: Length,
+  pace: Pace,
+  turns: Turns,
+  last: Last,
+  delay: u8,
+) {
+  minute = last * pace + Int(delay) % pace
+  stopped = written(length, pace, turns.first_items(last + 1))
+  expect timeless(print(written(length, pace, turns), minute)) == timeless(print(stopped))
 }

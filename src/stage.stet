@@ -1,4 +1,4 @@
-// The picture in the middle of the poster: a four-poster bed at sunrise, with the blanket on it.
+// The picture in the middle of the poster: a four-poster bed under the sky, with the blanket on it.
 import markup
 import math { pi }
 import vectors { vec2 }
@@ -7,9 +7,10 @@ import ./blanket { Blanket }
 import ./flourish { Side }
 import ./ink { black, cream, gold, navy, red, twilight }
 import ./layout { Layout, Point }
+import ./schedule { Minute, dawn }
 import ./stripes
 
-// The part of the bed that's clear of its canopy, its posts and the sun.
+// The part of the bed that's clear of its canopy, its posts and the sun or moon.
 const room: Point = vec2(780.0, 550.0)
 const middle: Point = vec2(500.0, 687.0)
 
@@ -36,7 +37,24 @@ fn Camera.frame(self, scene: Html) -> Html {
     """
 }
 
-fn sky() -> Html {
+const sun: Html = """
+  <g fill="#f08a5a" opacity=".13"><ellipse cx="500" cy="1050" rx="560" ry="290"/></g>
+  <g fill="#f08a5a" opacity=".17"><ellipse cx="500" cy="1050" rx="370" ry="200"/></g>
+  <g fill="#f5a04e" opacity=".28"><ellipse cx="500" cy="1050" rx="215" ry="130"/></g>
+  <circle cx="500" cy="1075" r="112" fill="none" stroke="{gold}" stroke-width="20"
+    stroke-dasharray="3 8"/>
+  <circle cx="500" cy="1075" r="98" fill="{gold}"/>
+  """
+
+// It hangs low, where the sun will rise, since the blanket may cover any other part of the sky.
+const moon: Html = """
+  <g aria-label="The moon" transform="translate(500 990)" fill="{cream}">
+  <circle r="120" opacity=".04"/><circle r="72" opacity=".06"/><circle r="42" opacity=".08"/>
+  <path d="M0-27A27 27 0 1 0 27 0A20 20 0 1 1 0-27Z"/>
+  </g>
+  """
+
+fn sky(minute: Minute) -> Html {
   var parts = List<Html>()
   for ray in -7..=7 {
     parts.push("<path d='M0 0-46-880H46Z' transform='translate(500 1040) rotate({ray * 12})'/>\n")
@@ -55,12 +73,7 @@ fn sky() -> Html {
     <g clip-path="url(#sky)" fill="{twilight}">
     <rect x="76" y="350" width="848" height="670" fill="{navy}"/>
     {parts}
-    <g fill="#f08a5a" opacity=".13"><ellipse cx="500" cy="1050" rx="560" ry="290"/></g>
-    <g fill="#f08a5a" opacity=".17"><ellipse cx="500" cy="1050" rx="370" ry="200"/></g>
-    <g fill="#f5a04e" opacity=".28"><ellipse cx="500" cy="1050" rx="215" ry="130"/></g>
-    <circle cx="500" cy="1075" r="112" fill="none" stroke="{gold}" stroke-width="20"
-      stroke-dasharray="3 8"/>
-    <circle cx="500" cy="1075" r="98" fill="{gold}"/>
+    {if minute == dawn { sun } else { moon }}
     </g>
     """
 }
@@ -121,7 +134,7 @@ fn pose(blanket: Blanket, side: Side, is_wound: Bool) -> (Mood, Cover) {
 const sleeper_feet = 29.0
 const smallest_sleeper = 130.0
 
-pub fn draw(blanket: Blanket) -> Html {
+pub fn draw(blanket: Blanket, minute: Minute) -> Html {
   laid = layout.lay_out(blanket)
   unit = max(sleeper_feet, smallest_sleeper / Camera.showing(laid.joints).scale) / artiste.height
   extent = vec2(artiste.half_width, artiste.height / 2.0).scale(unit)
@@ -141,7 +154,7 @@ pub fn draw(blanket: Blanket) -> Html {
   camera = Camera.showing(laid.joints + corners)
   scene: Html = "{stripes.draw(laid.joints, camera.scale)}\n{sleepers}"
   """
-    {sky()}
+    {sky(minute)}
     {camera.frame(scene)}
     <g stroke="{black}" stroke-width="2.5" stroke-linejoin="round">
     {canopy()}

@@ -7,7 +7,7 @@ expect Camera.showing([vec2(0.0, 0.0), vec2(75.6, 4.0)])
 test "one is wound in the spiral, and the other lies under a corner" {
   var blanket = Blanket(200)
   blanket.draw(:left, :coil(:left), 200)
-  picture = draw(blanket)
+  picture = draw(blanket, dawn)
   expect picture.text().contains("A snug sleeper, with a cocoon")
   expect picture.text().contains("A cold sleeper, with a corner")
 }
@@ -43,7 +43,7 @@ data Figure { label: Text, at: Point, scale: Point }
 data Picture { blanket: List<Point>, figures: List<Figure>, zoom: F64, shift: Point }
 
 fn read_picture(blanket: Blanket) -> Picture {
-  svg = draw(blanket)
+  svg = draw(blanket, dawn)
   [camera] = found(svg.text(), "translate(500 687) scale(", `">`) else panic("there's one camera")
   var figures = List<Figure>()
   for group in svg.text().split_text(`<g transform="translate(`) {
