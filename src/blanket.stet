@@ -89,6 +89,19 @@ pub fn Blanket.drawing(self, side: Side) -> read Drawing {
   if side == :left { @left } else { @right }
 }
 
+// How the blanket is divided, in feet.
+pub data Shares { left: Int, right: Int, slack: Int }
+
+pub fn Shares.held_by(self, side: Side) -> Int {
+  if side == :left { @left } else { @right }
+}
+
+pub fn Blanket.shares(self) -> Shares {
+  claim result.left == @left.total() and result.right == @right.total() and result.slack == @slack
+
+  Shares { left: @left.feet(), right: @right.feet(), slack: @slack }
+}
+
 // Turns a sleeper on the spot.
 pub fn Blanket.kick(edit self, side: Side, degrees: Angle) {
   claim @length == old @length and @slack == old @slack

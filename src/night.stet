@@ -1,5 +1,5 @@
-// Performs a script, and keeps a record of the thefts.
-import ./blanket { Blanket, Drawing, is_extended, is_remnant }
+// Performs a script, and keeps a record of its turns and thefts.
+import ./blanket { Blanket, Drawing, Shares, is_extended, is_remnant }
 import ./flourish { Flourish, Shape, Side, writes_backwards }
 import ./movement { Movement }
 import ./schedule { Minute, dawn }
@@ -11,8 +11,24 @@ pub data Goods { whole: List<Shape>, part: Shape? }
 // All that one turn took from the other sleeper. `minute` is how long after bedtime it began.
 pub data Theft { minute: Int, thief: Side, feet: Int, goods: Goods }
 
+// A turn that was taken, and the shares after it. `position` is its place in the script's `turns`.
+pub data Entry { minute: Minute, position: Size, gained: Int, shares: Shares }
+
 // The night as it stands at `minute`.
-pub data Record { minute: Minute, blanket: Blanket, thefts: List<Theft> }
+pub data Record { minute: Minute, blanket: Blanket, entries: List<Entry>, thefts: List<Theft> }
+
+// The earliest turn after which a sleeper's share was greatest, if they ever held any.
+pub fn Record.finest_hour(self, side: Side) -> Entry? {
+  claim (result is none) == every entry in @entries { entry.shares.held_by(side) <= 0 }
+  claim if result is some(finest) {
+    (every entry in @entries { entry.shares.held_by(side) <= finest.shares.held_by(side) })
+      and @entries.first_where(entry => entry.shares.held_by(side) == finest.shares.held_by(side))
+        == finest
+  }
+
+  finest = try @entries.max_by(entry => entry.shares.held_by(side))
+  if finest.shares.held_by(side) > 0 { finest } else { none }
+}
 
 // Whether the goods are just what has gone from a drawing: every flourish that's missing, and the
 // one that's shorter than it was. The rest are as they were.
@@ -176,6 +192,20 @@ proof fn record_grows(thefts: [Theft], theft: Theft?, script: Script, taken: Int
   }
 }
 
+spec fn is_true_entry(entry: Entry, script: Script, taken: Int) -> Bool {
+  opaque
+
+  script.turn(taken) is some(turn)
+    and after_turns(script, taken) is some(before)
+    and after_turns(script, taken + 1) is some(after)
+    and entry.minute == taken * script.pace
+    and script.order.get(taken) == entry.position
+    and entry.gained == after.drawing(turn.side).total() - before.drawing(turn.side).total()
+    and entry.shares.left == after.left.total()
+    and entry.shares.right == after.right.total()
+    and entry.shares.slack == after.slack
+}
+
 // What the left sleeper is said to have stolen, less what the right one is.
 spec fn net_takings(thefts: [Theft]) -> Int {
   thefts.sum(theft => if theft.thief == :left { theft.feet } else { -theft.feet })
@@ -196,6 +226,13 @@ pub fn perform(script: Script, minute: Minute = dawn) -> Record {
   // The blanket is what every movement of those turns comes to, and the record is true to it.
   claim after_turns(script, turns_begun(script, minute)) == result.blanket
   claim is_full_record(result.thefts, script, turns_begun(script, minute))
+  claim result.entries.size == turns_begun(script, minute)
+  claim every taken, entry in result.entries { is_true_entry(entry, script, taken) }
+
+  // No turn leaves more or less blanket than there was at bedtime.
+  claim every entry in result.entries {
+    entry.shares.left + entry.shares.slack + entry.shares.right == script.length
+  }
 
   // Nobody is accused while there's blanket to spare.
   claim result.blanket.slack == 0 or result.thefts.is_empty()
@@ -203,7 +240,7 @@ pub fn perform(script: Script, minute: Minute = dawn) -> Record {
   // Nobody is said to have got away with more than they hold.
   claim -result.blanket.right.total() <= net_takings(result.thefts) <= result.blanket.left.total()
 
-  var blanket = Blanket(script.length), thefts = List<Theft>()
+  var blanket = Blanket(script.length), entries = List<Entry>(), thefts = List<Theft>()
   for taken, position in script.order[..turns_begun(script, minute)] {
     invariant after_turns(script, taken) == blanket
     invariant is_full_record(thefts, script, taken)
@@ -211,11 +248,16 @@ pub fn perform(script: Script, minute: Minute = dawn) -> Record {
     invariant blanket.length == script.length
     invariant -blanket.right.total() <= net_takings(thefts) <= blanket.left.total()
 
-    outcome = take_turn(edit blanket, script.turns[position], taken * script.pace)
+    turn = script.turns[position]
+    (began, had) = (taken * script.pace, blanket.drawing(turn.side).feet())
+    outcome = take_turn(edit blanket, turn, began)
     prove after_turns(script, taken + 1) == blanket
     proof record_grows(thefts, outcome, script, taken)
     if outcome is some(theft) { thefts.push(theft) }
+
+    shares = blanket.shares()
+    entries.push(Entry { minute: began, position, gained: shares.held_by(turn.side) - had, shares })
   }
 
-  Record { minute, blanket, thefts }
+  Record { minute, blanket, entries, thefts }
 }

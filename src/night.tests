@@ -1,6 +1,8 @@
-fn thefts(turns: Str) -> List<Theft> {
-  perform(script.parse("sleepers Ann and Bob\nblanket 100\n{turns}")).thefts
+fn record_of(turns: Str, minute: Minute = dawn) -> Record {
+  perform(script.parse("sleepers Ann and Bob\nblanket 100\n{turns}"), minute)
 }
+
+fn thefts(turns: Str) -> List<Theft> { record_of(turns).thefts }
 
 test "using up the slack is no theft" { expect thefts("Ann: tuck 60\nBob: tuck 40").is_empty() }
 
@@ -27,9 +29,27 @@ test "a word is stolen a letter at a time" {
 }
 
 test "a turn counts, whole, from the minute that it begins" {
-  parsed = script.parse("sleepers Ann and Bob\nblanket 100\nAnn: roll 60\nBob: roll 25 2 times")
   (minute, feet, robberies): (Minute, Int, Int) = each((0, 0, 0), (9, 0, 0), (10, 50, 1))
-  record = perform(parsed, minute)
+  record = record_of("Ann: roll 60\nBob: roll 25 2 times", minute)
   expect record.blanket.left.feet() == min(60, 100 - feet) and record.blanket.right.feet() == feet
   expect record.thefts.size == robberies
+}
+
+test "every turn has an entry, with what it gained from the slack and by theft" {
+  expect record_of("Ann: roll 60\nrepeat 2\nBob: tuck 70\nend").entries == [
+    Entry { minute: 0, position: 0, gained: 60, shares: Shares { left: 60, right: 0, slack: 40 } },
+    Entry { minute: 10, position: 1, gained: 70, shares: Shares { left: 30, right: 70, slack: 0 } },
+    Entry { minute: 20, position: 1, gained: 30, shares: Shares { left: 0, right: 100, slack: 0 } },
+  ]
+}
+
+test "a finest hour is the earliest of its equals, among the turns so far" {
+  turns = "Ann: roll 60\nAnn: snore\nBob: roll 50\nAnn: roll 10\nAnn: roll 1"
+  expect record_of(turns, 39).finest_hour(:left)?.minute == 0
+  expect record_of(turns, 40).finest_hour(:left)?.minute == 40
+  expect record_of(turns).finest_hour(:right)?.minute == 20
+}
+
+test "one who never held any has no finest hour" {
+  expect record_of(each("", "Ann: roll 9", "Bob: snore, kick left 9")).finest_hour(:right) is none
 }
