@@ -1,9 +1,10 @@
-// blanket [NIGHT] [-o POSTER] [--at TIME]
+// blanket [NIGHT] [-o POSTER] [--at TIME] [--diary]
 //
 // Exits with 1 for a mistake in the script, and with 2 for a wrong option or a file's failure.
 import cli
 import io
 import system
+import ./diary
 import ./poster
 import ./ringmaster
 import ./schedule { Minute, dawn, read_time }
@@ -12,8 +13,9 @@ import ./script
 // Performs a night's sleep, and writes the dawn as an SVG circus poster.
 data Options {
   night: cli.FileOrDash?,  // the script (default: standard input)
-  out: cli.FileOrDash?,    // where to save the poster (default: standard output)
+  out: cli.FileOrDash?,    // where to save the poster or diary (default: standard output)
   at: cli.AnyText?,        // show the night at this time, such as 1.40am (default: dawn)
+  diary: Bool,             // write the night's turns as plain text, in place of the poster
 }
 
 Options is cli.Cli {
@@ -26,19 +28,20 @@ fn holds_script(path: Path, source: [u8]) -> Bool {
   stat.kind == :file and stat.size == source.size and io.read(path) == source
 }
 
-fn run(night: Path?, out: Path?, minute: Minute) -> u8 {
+fn run(night: Path?, out: Path?, minute: Minute, is_diary: Bool) -> u8 {
   source = io.reader_or_stdin(night).read_all()
   parsed = script.parse(source) catch mistake {
     io.print_error(ringmaster.announce(mistake, source))
     return 1
   }
 
-  svg = poster.print(parsed, minute)
+  text = if is_diary { diary.print(parsed, minute) } else { poster.print(parsed, minute) }
   if out is some(path) and holds_script(path, source) {
-    return io.report(2, "blanket: the poster would be pasted over its own script")
+    kind: LogLine = if is_diary { "diary" } else { "poster" }
+    return io.report(2, "blanket: the {kind} would be pasted over its own script")
   }
 
-  io.save_or_print(out, add => add(svg))
+  io.save_or_print(out, add => add(text))
   0
 }
 
@@ -51,5 +54,7 @@ fn main() -> u8 {
   options = cli.read<Options>("blanket") catch e { return cli.report(e) }
   var minute = dawn
   if options.at?.text() is some(time) { minute = read_time(time) else return refuse_time(time) }
-  run(options.night?.path(), options.out?.path(), minute) catch e { io.report(2, "blanket: {e}") }
+  run(options.night?.path(), options.out?.path(), minute, options.diary) catch e {
+    io.report(2, "blanket: {e}")
+  }
 }

@@ -2,6 +2,21 @@ import server/scenarios { CommandResult, read_file, run_command }
 
 const good = "sleepers Ann and Bob\nblanket 20\nBob: tuck 9\nAnn: coil left 20\n"
 const bad = "sleepers Ann and Bob\nblanket 20\nCat: roll 3\n"
+const tug = "sleepers Ann and Bob\nblanket 100\nAnn: roll 60\nBob: roll 50\n"
+const frost = """
+  # Mabel takes it all.
+  sleepers Mabel and Arthur
+  blanket 1200
+  pace 90
+  habit petal: tuck 50, kick left 60
+
+  Arthur: roll 30, petal 6 times
+  until morning
+    Mabel: coil left 1000
+    Arthur: snore
+  end
+
+  """
 
 fn with_tool(scene: fn()) {
   scenarios.run(
@@ -80,5 +95,131 @@ test "a wrong time exits with 2 and is quoted, whatever the script" with scenari
     }
 
     expect read_file("old") == "old"
+  })
+}
+
+test "the diary has each turn, its theft and the finest hours" with scenarios {
+  stdout = """
+    10.00 p.m., line 3: Ann asked for 60 ft and got 60 ft. Ann, 60 ft. Bob, 0 ft. Slack, 40 ft.
+    10.10 p.m., line 4: Bob asked for 50 ft and got 50 ft. Ann, 50 ft. Bob, 50 ft. Slack, 0 ft.
+      Bob took 10 ft from Ann: part of a roll.
+    Finest hour: Ann, 60 ft at 10.00 p.m.
+    Finest hour: Bob, 50 ft at 10.10 p.m.
+    At dawn: Ann, 50 ft. Bob, 50 ft. Slack, 0 ft. In all, 100 ft, as at bedtime.
+
+    """
+  with_tool(() => {
+    expect run_command("--diary", input: tug) == CommandResult { stdout }
+  })
+}
+
+test "at six the diary has the whole night, snores and all" with scenarios {
+  stdout = """
+    10.00 p.m., line 7: Arthur asked for 330 ft and got 330 ft. Mabel, 0 ft. Arthur, 330 ft. Slack, 870 ft.
+    11.30 p.m., line 9: Mabel asked for 1,000 ft and got 1,000 ft. Mabel, 1,000 ft. Arthur, 200 ft. Slack, 0 ft.
+      Mabel took 130 ft from Arthur: 2 tucks and part of a tuck.
+    1.00 a.m., line 10: Arthur asked for 0 ft and got 0 ft. Mabel, 1,000 ft. Arthur, 200 ft. Slack, 0 ft.
+    2.30 a.m., line 9: Mabel asked for 1,000 ft and got 200 ft. Mabel, 1,200 ft. Arthur, 0 ft. Slack, 0 ft.
+      Mabel took 200 ft from Arthur: 4 tucks and a roll.
+    4.00 a.m., line 10: Arthur asked for 0 ft and got 0 ft. Mabel, 1,200 ft. Arthur, 0 ft. Slack, 0 ft.
+    5.30 a.m., line 9: Mabel asked for 1,000 ft and got 0 ft. Mabel, 1,200 ft. Arthur, 0 ft. Slack, 0 ft.
+    Finest hour: Mabel, 1,200 ft at 2.30 a.m.
+    Finest hour: Arthur, 330 ft at 10.00 p.m.
+    At dawn: Mabel, 1,200 ft. Arthur, 0 ft. Slack, 0 ft. In all, 1,200 ft, as at bedtime.
+
+    """
+  with_tool(() => {
+    expect run_command("--diary --at 6am", input: frost) == CommandResult { stdout }
+  })
+}
+
+test "the diary stops short of a turn that hasn't begun" with scenarios {
+  stdout = """
+    10.00 p.m., line 7: Arthur asked for 330 ft and got 330 ft. Mabel, 0 ft. Arthur, 330 ft. Slack, 870 ft.
+    11.30 p.m., line 9: Mabel asked for 1,000 ft and got 1,000 ft. Mabel, 1,000 ft. Arthur, 200 ft. Slack, 0 ft.
+      Mabel took 130 ft from Arthur: 2 tucks and part of a tuck.
+    1.00 a.m., line 10: Arthur asked for 0 ft and got 0 ft. Mabel, 1,000 ft. Arthur, 200 ft. Slack, 0 ft.
+    Finest hour: Mabel, 1,000 ft at 11.30 p.m.
+    Finest hour: Arthur, 330 ft at 10.00 p.m.
+    At 2.29 a.m.: Mabel, 1,000 ft. Arthur, 200 ft. Slack, 0 ft. In all, 1,200 ft, as at bedtime.
+
+    """
+  with_tool(() => {
+    expect run_command("--diary --at '2:29 A.M.'", input: frost) == CommandResult { stdout }
+  })
+}
+
+test "at bedtime the first turn counts" with scenarios {
+  stdout = """
+    10.00 p.m., line 3: Ann asked for 60 ft and got 60 ft. Ann, 60 ft. Bob, 0 ft. Slack, 40 ft.
+    Finest hour: Ann, 60 ft at 10.00 p.m.
+    Finest hour: Bob, none.
+    At 10.00 p.m.: Ann, 60 ft. Bob, 0 ft. Slack, 40 ft. In all, 100 ft, as at bedtime.
+
+    """
+  with_tool(() => {
+    expect run_command("--at 10.00pm --diary", input: tug) == CommandResult { stdout }
+  })
+}
+
+test "the diary spells names as they were introduced, and counts letters" with scenarios {
+  input = """
+    sleepers Salt & Pepper and Otto
+    blanket 110
+    pace 60
+    otto: mutter "hi"
+    repeat 2 times
+    Salt & Pepper: tuck 40
+    Otto: roll 30
+    end
+
+    """
+  stdout = """
+    10.00 p.m., line 4: Otto asked for 100 ft and got 100 ft. Salt & Pepper, 0 ft. Otto, 100 ft. Slack, 10 ft.
+    11.00 p.m., line 6: Salt & Pepper asked for 40 ft and got 40 ft. Salt & Pepper, 40 ft. Otto, 70 ft. Slack, 0 ft.
+      Salt & Pepper took 30 ft from Otto: the letter I and part of the letter H.
+    12.00 a.m., line 7: Otto asked for 30 ft and got 30 ft. Salt & Pepper, 10 ft. Otto, 100 ft. Slack, 0 ft.
+      Otto took 30 ft from Salt & Pepper: part of a tuck.
+    Finest hour: Salt & Pepper, 40 ft at 11.00 p.m.
+    Finest hour: Otto, 100 ft at 10.00 p.m.
+    At 12.00 a.m.: Salt & Pepper, 10 ft. Otto, 100 ft. Slack, 0 ft. In all, 110 ft, as at bedtime.
+
+    """
+  with_tool(() => {
+    expect run_command("--diary --at 12am", input: input) == CommandResult { stdout }
+  })
+}
+
+test "a night of no turns has a diary" with scenarios {
+  input = "sleepers Ann and Bob\nblanket 10\n"
+  stdout = """
+    Finest hour: Ann, none.
+    Finest hour: Bob, none.
+    At dawn: Ann, 0 ft. Bob, 0 ft. Slack, 10 ft. In all, 10 ft, as at bedtime.
+
+    """
+  with_tool(() => {
+    expect run_command("--diary", input: input) == CommandResult { stdout }
+  })
+}
+
+test "a mistake is announced even if it comes after the time shown" with scenarios {
+  input = "{tug}Ann: juggle 3\n"
+  with_tool(() => {
+    refused = run_command("--diary --at 10pm", input)
+    expect refused.exit_code == 1 and refused.stdout == "" and refused.stderr.contains("line 5")
+    expect run_command("--at 10pm", input) == refused and run_command("", input) == refused
+  })
+}
+
+test "a diary is saved as a poster is, and never over its script" with scenarios {
+  with_tool(() => {
+    expect run_command("good --diary -o old") == CommandResult {}
+    expect read_file("old") == run_command("good --diary").stdout
+
+    stderr = "blanket: the diary would be pasted over its own script\n"
+    expect run_command("good --diary -o good") == CommandResult { exit_code: 2, stderr }
+    expect run_command("--diary -o good", input: good) == CommandResult { exit_code: 2, stderr }
+    expect read_file("good") == good
   })
 }

@@ -14,6 +14,15 @@ pub type Movement =
   | kick(Angle)
   | snore
 
+// Words are always muttered whole, so their letters come to the same from either end.
+pub fn Movement.feet_asked(self) -> Int {
+  match self {
+    :draw(_, feet) => feet
+    :write(forwards, _) => forwards.feet()
+    :kick(_) | :snore => 0
+  }
+}
+
 type Verb = roll | coil | tuck | kick | mutter | snore
 
 pub fn read_feet(edit line: Line) -> Feet { line.amount("foot", "feet", 1, max_feet) }

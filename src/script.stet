@@ -13,7 +13,8 @@ pub fn Sleepers.name(self, side: Side) -> Str {
   if side == :left { @left } else { @right }
 }
 
-pub data Turn { side: Side, movements: List<Movement> }
+// `line` is the number of the line that it's written on.
+pub data Turn { line: Int, side: Side, movements: List<Movement> }
 
 pub data Script {
   title: Text?,
@@ -77,7 +78,8 @@ fn Reader.read_turn(edit self, edit line: Line, name: Str) {
   )
 
   @schedule.add(line, @turns.size)
-  @turns.push(Turn { side, movements: read_routine(edit line, @habits).written_out() })
+  movements = read_routine(edit line, @habits).written_out()
+  @turns.push(Turn { line: line.number, side, movements })
 }
 
 fn settled_twice(line: Line, what: Str) -> Mistake {

@@ -2,9 +2,10 @@
 import markup
 import unicode
 import unicode/wrapping
+import ./blanket { Shares }
 import ./flourish { Shape, Side }
 import ./ink
-import ./night { Record, Goods, Theft }
+import ./night { Entry, Goods, Record, Theft }
 import ./schedule { clock_time, dawn }
 import ./script { Sleepers }
 
@@ -45,7 +46,7 @@ fn inventory(goods: Goods) -> Text {
   listed(items)
 }
 
-fn in_feet(feet: Int) -> Text { "{feet.with_commas()} ft" }
+pub fn in_feet(feet: Int) -> Text { "{feet.with_commas()} ft" }
 
 // Unicode keeps these ranges for Hebrew, Arabic and the other scripts that run from right to left.
 fn is_right_to_left(char: Char) -> Bool {
@@ -54,23 +55,32 @@ fn is_right_to_left(char: Char) -> Bool {
 }
 
 // Such a name ends with a left-to-right mark, or it would pull the next number in front of it.
-fn printed_name(sleepers: Sleepers, side: Side) -> Text {
+pub fn printed_name(sleepers: Sleepers, side: Side) -> Text {
   name = sleepers.name(side)
   if name.chars.any(is_right_to_left) { "{name}\u{200e}" } else { name }
 }
 
-fn report(theft: Theft, sleepers: Sleepers) -> Text {
+pub fn report(theft: Theft, sleepers: Sleepers) -> Text {
   (thief, victim) =
     (printed_name(sleepers, theft.thief), printed_name(sleepers, theft.thief.other()))
   "{thief} took {in_feet(theft.feet)} from {victim}: {inventory(theft.goods)}."
 }
 
-fn reckoning(record: Record, sleepers: Sleepers) -> Text {
-  blanket = record.blanket
+pub fn standings(shares: Shares, sleepers: Sleepers) -> Text {
+  "{printed_name(sleepers, :left)}, {in_feet(shares.left)}. "
+    + "{printed_name(sleepers, :right)}, {in_feet(shares.right)}. Slack, {in_feet(shares.slack)}."
+}
+
+// Words a sleeper's finest hour.
+pub fn finest_share(finest: Entry, sleepers: Sleepers, side: Side) -> Text {
+  feet = in_feet(finest.shares.held_by(side))
+  "{printed_name(sleepers, side)}, {feet} at {clock_time(finest.minute)}"
+}
+
+pub fn reckoning(record: Record, sleepers: Sleepers) -> Text {
   time = if record.minute == dawn { "dawn" } else { clock_time(record.minute) }
-  "At {time}: {printed_name(sleepers, :left)}, {in_feet(blanket.left.feet())}. "
-    + "{printed_name(sleepers, :right)}, {in_feet(blanket.right.feet())}. "
-    + "Slack, {in_feet(blanket.slack)}. In all, {in_feet(blanket.length)}, as at bedtime."
+  "At {time}: {standings(record.blanket.shares(), sleepers)} "
+    + "In all, {in_feet(record.blanket.length)}, as at bedtime."
 }
 
 const row_height = 16

@@ -1,0 +1,37 @@
+// Tells the night in plain text, a turn at a time, in the small print's words.
+import ./flourish { Side }
+import ./night { Entry, Record }
+import ./schedule { Minute, clock_time }
+import ./script { Script, Sleepers }
+import ./small_print { finest_share, in_feet, printed_name, reckoning, report, standings }
+
+fn turn_line(entry: Entry, script: Script) -> Text {
+  turn = script.turns[entry.position]
+  asked = turn.movements.sum(movement => movement.feet_asked())
+  "{clock_time(entry.minute)}, line {turn.line}: {printed_name(script.sleepers, turn.side)} "
+    + "asked for {in_feet(asked)} and got {in_feet(entry.gained)}. "
+    + standings(entry.shares, script.sleepers)
+}
+
+fn finest_line(record: Record, sleepers: Sleepers, side: Side) -> Text {
+  finest = record.finest_hour(side) else return "Finest hour: {printed_name(sleepers, side)}, none."
+  "Finest hour: {finest_share(finest, sleepers, side)}"
+}
+
+// Like the poster, this can't reach a clock, a file or a random number.
+pub fn print(script: Script, minute: Minute) -> Text uses nothing {
+  claim terminates
+
+  record = night.perform(script, minute)
+  var lines = List<Text>()
+  for entry in record.entries {
+    lines.push(turn_line(entry, script))
+    if record.thefts.first_where(theft => theft.minute == entry.minute) is some(theft) {
+      lines.push("  {report(theft, script.sleepers)}")
+    }
+  }
+
+  for side in Side.all { lines.push(finest_line(record, script.sleepers, side)) }
+  lines.push(reckoning(record, script.sleepers))
+  "{lines.join("\n")}\n"
+}
