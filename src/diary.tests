@@ -1,3 +1,4 @@
+import ./foot_by_foot { Length, Pace, Turns, written }
 import ./schedule { dawn }
 
 fn lines(source: Str) -> List<Text> {
@@ -28,5 +29,19 @@ test "a name that reads from right to left has its mark, as on the poster" {
   for line in lines("sleepers אבי and דני\nblanket 5\n{turns}") {
     names = line.count("אבי") + line.count("דני")
     expect names > 0 and line.count("י\u{200e}") == names
+  }
+}
+
+test "the diary matches a model that moves a foot at a time" (
+  length: Length,
+  pace: Pace,
+  turns: Turns,
+  earlier: Minute,
+) {
+  // The model is also asked on each side of the minute at which the last turn begins.
+  last = max(turns.size - 1, 1) * pace
+  for minute in [dawn, earlier, last - 1, last] {
+    expect print(written(length, pace, turns), minute)
+      == foot_by_foot.tell(length, pace, turns, minute).diary
   }
 }

@@ -1,4 +1,5 @@
 import ./flourish { Side }
+import ./foot_by_foot { Length, Pace, Turns, written }
 import ./page { found, printed_lines }
 
 const icicle: [u8] = embed "../nights/icicle.night"
@@ -50,42 +51,6 @@ test "any script ends in a poster or a mistake" (phrases: List<Phrase>, length: 
   expect svg.contains("In all, {length} ft") and not svg.lower_ascii().contains("nan")
 }
 
-// A night is generated as turns of these.
-table Act | text: Str       | noun: Str | feet: Int {
-  nudge   | "roll 1"        | "roll"    | 1
-  swerve  | "roll 7 left 9" | "roll"    | 7
-  petal   | "tuck 5"        | "tuck"    | 5
-  spiral  | "coil left 13"  | "coil"    | 13
-  pause   | "kick left 80"  | ""        | 0
-}
-
-type Acts = List<Act> where 1 <= it.size <= 4
-type Turns = List<(Side, Acts)> where it.size <= 12
-type Length = Int where 1 <= it <= 40
-type Pace = Int where 1 <= it <= 40
-type Last = Int where 0 <= it < 12  // the position of the last turn that counts
-
-// One foot of a drawing. `flourish` tells its flourish from all the others.
-data Foot { flourish: Int, noun: Text }
-
-// Words the loss of these feet, newest first, by a sleeper who still has `kept`.
-fn model_goods(lost: [Foot], kept: [Foot]) -> Text {
-  var whole = Map<Text, Int>(), part = List<Text>()
-  for at, foot in lost {
-    if at > 0 and lost[at - 1] == foot { continue }
-    if kept.has(foot) { part.push("part of a {foot.noun}") } else { whole.increment(foot.noun) }
-  }
-
-  items = whole.map((noun, count) => if count == 1 { "a {noun}" } else { "{count} {noun}s" }) + part
-  last = items.size - 1
-  if last == 0 { items[0] } else { "{items[..last].join(", ")} and {items[last]}" }
-}
-
-fn model_time(minute: Int) -> Text {
-  hour = [10, 11, 12, 1, 2, 3, 4, 5][minute / 60]
-  "{hour}.{(minute % 60).zero_pad(2)} {if minute < 120 { "p.m." } else { "a.m." }}"
-}
-
 // The small print, as one line.
 fn thefts_printed(svg: Str) -> Text {
   list = found(svg, `id="thefts"`, "</g>")[0]
@@ -96,30 +61,16 @@ test "the small print matches a model that moves a foot at a time" (
   length: Length,
   pace: Pace,
   turns: Turns,
+  earlier: Minute,
 ) {
-  names = ["Ann", "Bob the Human Cannonball"]
-  var source = "sleepers Ann and {names[1]}\nblanket {length}\npace {pace}\n"
-  var piles = [List<Foot>(), List<Foot>()], slack: Int = length, reports = List<Text>()
-  for taken, (side, acts) in turns {
-    (own, other) = if side == :left { (0, 1) } else { (1, 0) }
-    source.add("{names[own]}: {acts.map(act => act.text).join(", ")}\n")
-    var lost = List<Foot>()
-    for at, act in acts {
-      for _ in 0..act.feet {
-        if slack > 0 { slack -= 1 } else { lost.push(piles[other].pop() else break) }
-        piles[own].push(Foot { flourish: 4 * taken + at, noun: act.noun })
-      }
-    }
-
-    if lost.is_empty() { continue }
-    theft = "{names[own]} took {lost.size} ft from {names[other]}"
-    reports.push("{model_time(taken * pace)} {theft}: {model_goods(lost, piles[other])}.")
+  for minute in [dawn, earlier] {
+    told = foot_by_foot.tell(length, pace, turns, minute)
+    svg = print(written(length, pace, turns), minute)
+    expect thefts_printed(svg)
+      == if told.thefts.is_empty() { "None." } else { told.thefts.join(" ") }
+    expect svg.contains(">{told.last_line}<")
+    expect svg.contains("FAIR DRAW") == told.is_fair
   }
-
-  svg = print(script.parse(source))
-  expect thefts_printed(svg) == if reports.is_empty() { "None." } else { reports.join(" ") }
-  expect svg.contains("Ann, {piles[0].size} ft. {names[1]}, {piles[1].size} ft. Slack, {slack} ft.")
-  expect svg.contains("FAIR DRAW") == (piles[0].size == piles[1].size and slack < length)
 }
 
 // A night of four thefts, so that the small print has two columns.
@@ -219,13 +170,7 @@ test "the bill and the thefts follow from the turns so far" {
   expect svg.contains("At 10.19 p.m.: Mabel, 0 ft. Arthur, 330 ft. Slack, 570 ft. In all, 900 ft")
 }
 
-fn written(length: Length, pace: Pace, turns: [(Side, Acts)]) -> Script {
-  lines = turns.map(((side, acts)) => {
-    "{if side == :left { "Ann" } else { "Bob" }}: {acts.map(act => act.text).join(", ")}"
-  })
-
-  script.parse("sleepers Ann and Bob\nblanket {length}\npace {pace}\n{lines.join("\n")}")
-}
+type Last = Int where 0 <= it < 12  // the position of the last turn that counts
 
 // The poster, less the sun or moon and the time in its last line.
 fn timeless(svg: Str) -> Text {
