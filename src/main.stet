@@ -1,4 +1,4 @@
-// blanket [NIGHT] [-o POSTER] [--at TIME] [--diary]
+// blanket [NIGHT] [-o POSTER] [--at TIME] [--diary] [--finest]
 //
 // Exits with 1 for a mistake in the script, and with 2 for a wrong option or a file's failure.
 import cli
@@ -16,11 +16,14 @@ data Options {
   out: cli.FileOrDash?,    // where to save the poster or diary (default: standard output)
   at: cli.AnyText?,        // show the night at this time, such as 1.40am (default: dawn)
   diary: Bool,             // write the night's turns as plain text, in place of the poster
+  finest: Bool,            // add each sleeper's finest hour to the poster
 }
 
 Options is cli.Cli {
   night as "NIGHT", out as "-o --out POSTER", at as "--at TIME"
 }
+
+type Form = diary | poster(has_frames: Bool)
 
 // A script that comes through a pipe has no name, so it's known by what it says.
 fn holds_script(path: Path, source: [u8]) -> Bool {
@@ -28,16 +31,20 @@ fn holds_script(path: Path, source: [u8]) -> Bool {
   stat.kind == :file and stat.size == source.size and io.read(path) == source
 }
 
-fn run(night: Path?, out: Path?, minute: Minute, is_diary: Bool) -> u8 {
+fn run(night: Path?, out: Path?, minute: Minute, form: Form) -> u8 {
   source = io.reader_or_stdin(night).read_all()
   parsed = script.parse(source) catch mistake {
     io.print_error(ringmaster.announce(mistake, source))
     return 1
   }
 
-  text = if is_diary { diary.print(parsed, minute) } else { poster.print(parsed, minute) }
+  text = match form {
+    :diary => diary.print(parsed, minute)
+    :poster(has_frames) => poster.print(parsed, minute, has_frames)
+  }
+
   if out is some(path) and holds_script(path, source) {
-    kind: LogLine = if is_diary { "diary" } else { "poster" }
+    kind: LogLine = if form is :diary { "diary" } else { "poster" }
     return io.report(2, "blanket: the {kind} would be pasted over its own script")
   }
 
@@ -54,7 +61,8 @@ fn main() -> u8 {
   options = cli.read<Options>("blanket") catch e { return cli.report(e) }
   var minute = dawn
   if options.at?.text() is some(time) { minute = read_time(time) else return refuse_time(time) }
-  run(options.night?.path(), options.out?.path(), minute, options.diary) catch e {
+  form: Form = if options.diary { :diary } else { :poster(has_frames: options.finest) }
+  run(options.night?.path(), options.out?.path(), minute, form) catch e {
     io.report(2, "blanket: {e}")
   }
 }

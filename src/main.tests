@@ -22,7 +22,7 @@ fn with_tool(scene: fn()) {
   scenarios.run(
     main,
     autostart: false,
-    files: [("good", good), ("bad", bad), ("old", "old")],
+    files: [("good", good), ("bad", bad), ("old", "old"), ("frost.night", frost)],
     scene,
   )
 }
@@ -130,6 +130,7 @@ test "at six the diary has the whole night, snores and all" with scenarios {
     """
   with_tool(() => {
     expect run_command("--diary --at 6am", input: frost) == CommandResult { stdout }
+    expect run_command("frost.night --diary --finest --at 6am") == CommandResult { stdout }
   })
 }
 
@@ -221,5 +222,17 @@ test "a diary is saved as a poster is, and never over its script" with scenarios
     expect run_command("good --diary -o good") == CommandResult { exit_code: 2, stderr }
     expect run_command("--diary -o good", input: good) == CommandResult { exit_code: 2, stderr }
     expect read_file("good") == good
+  })
+}
+
+test "--finest frames the finest hours so far" with scenarios {
+  with_tool(() => {
+    (mabel, arthur) = (">Mabel, 1,200 ft at 2.30 a.m.<", ">Arthur, 330 ft at 10.00 p.m.<")
+    whole = run_command("frost.night --finest")
+    expect whole.exit_code == 0 and whole.stdout.contains(mabel) and whole.stdout.contains(arthur)
+    expect run_command("frost.night --finest --at 6am") == whole
+
+    early = run_command("frost.night --finest --at 2am").stdout
+    expect early.contains(">Mabel, 1,000 ft at 11.30 p.m.<") and early.contains(arthur)
   })
 }

@@ -1,7 +1,8 @@
-// Puts the poster together. It's 1,000 units wide, and as long as its small print makes it.
+// Puts the poster together. It's 1,000 units wide, and as long as what's below the bill makes it.
 import markup
 import unicode
 import ./billing
+import ./frames
 import ./headline { Placing }
 import ./ink { black, cream, gold, navy, paper, red }
 import ./night
@@ -47,12 +48,18 @@ fn masthead(title: Str) -> Html {
 }
 
 // This can't reach a clock, a file or a random number, so a script always gives the same poster.
-pub fn print(script: Script, minute: Minute = dawn) -> Text uses nothing {
+pub fn print(script: Script, minute: Minute = dawn, has_frames: Bool = false) -> Text uses nothing {
   claim terminates
 
   record = night.perform(script, minute)
   title = script.title else "{script.sleepers.left} and {script.sleepers.right}"
-  thefts = small_print.draw(record, script.sleepers, 1526)
+  var top = 1526, finest_hours: Html = ""
+  if has_frames and frames.draw(script, record, top) is some(finest) {
+    finest_hours = finest.svg
+    top = finest.bottom + 34
+  }
+
+  thefts = small_print.draw(record, script.sleepers, top)
   height = thefts.bottom + 56
   svg: Html = """
     <svg xmlns="http://www.w3.org/2000/svg" viewBox="0 0 1000 {height}"
@@ -62,7 +69,7 @@ pub fn print(script: Script, minute: Minute = dawn) -> Text uses nothing {
     {masthead(title)}
     {stage.draw(record.blanket, minute)}
     {billing.draw(record.blanket, script.sleepers)}
-    {thefts.svg}
+    {finest_hours}{thefts.svg}
     </svg>
 
     """

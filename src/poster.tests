@@ -74,10 +74,11 @@ test "the small print matches a model that moves a foot at a time" (
 }
 
 // A night of four thefts, so that the small print has two columns.
-fn feud(title: Str, left: Str, right: Str) -> Text {
+fn feud(title: Str, left: Str, right: Str, has_frames: Bool = false) -> Text {
   turns = "until morning\n{left}: mutter \"goodnight\"\n{right}: coil left 400\nend"
   print(
-    script.parse("night \"{title}\"\nsleepers {left} and {right}\nblanket 400\npace 100\n{turns}")
+    script.parse("night \"{title}\"\nsleepers {left} and {right}\nblanket 400\npace 100\n{turns}"),
+    has_frames: has_frames,
   )
 }
 
@@ -99,7 +100,7 @@ test "wide names and titles aren't printed over anything" {
     ("One word", "Wolfeschlegelsteinhausenbergerdorff".repeat(2) + "son", "Bob"),
     ("Wommmmmmmmmmmmmmmmmmmmmmmmmmmmmmmmmmmmp", "Ann", "Bob"),
   )
-  expect_clear_print(feud(title, left, right))
+  expect_clear_print(feud(title, left, right, has_frames: each(false, true)))
 }
 
 // Runs of one character, since a mixture hides a letter that's wider than was thought.
@@ -144,7 +145,7 @@ test "every number on the poster reads from left to right, whatever the names" {
   name = each("{alphabet}", "Aunt {alphabet}", "{alphabet} Smith", "({alphabet})")
   cast = each("{name} and Bob", "Bob and {name}")
   turns = "{name}: tuck 5 2 times\nBob: roll 5 2 times\n{name}: tuck 10"
-  svg = print(script.parse("sleepers {cast}\nblanket 10\n{turns}"))
+  svg = print(script.parse("sleepers {cast}\nblanket 10\n{turns}"), has_frames: each(false, true))
   expect svg.contains("2 tucks") and svg.contains("2 rolls")
   for element in found(svg, "<text", "</text>") {
     var is_leftward = false
@@ -189,4 +190,21 @@ test "a moment shows what the script would leave if its turns stopped there" (
   minute = last * pace + Int(delay) % pace
   stopped = written(length, pace, turns.first_items(last + 1))
   expect timeless(print(written(length, pace, turns), minute)) == timeless(print(stopped))
+}
+
+test "whatever the names, a caption is complete, and fits between its bedposts" (
+  left: Runs,
+  right: Runs,
+) {
+  (ann, bob) = (spelled('X', left), spelled('Y', right))
+  svg = feud("T", ann, bob, has_frames: true)
+  expect_clear_print(svg)
+  for (id, words, middle) in [
+    ("left-frame", "{ann}, 400 ft at 10.00 p.m.", 274.0),
+    ("right-frame", "{bob}, 400 ft at 11.40 p.m.", 726.0),
+  ] {
+    rows = printed_lines(found(svg, id, "</g>")[0])
+    expect rows.map(row => row.text).join("").replace(" ", "") == words.replace(" ", "")
+    expect rows.all(row => row.y > 1544.0 and row.right < middle + 200.0)
+  }
 }

@@ -108,8 +108,8 @@ fn broken_up(word: Str, room: F64) -> Text {
   pieces
 }
 
-fn rows(sentence: Str) -> List<Text> {
-  room = F64(column_width - indent) / type_size
+// Wraps a sentence into rows of `room` ems.
+pub fn rows(sentence: Str, room: F64) -> List<Text> {
   words = sentence.words().map(word => broken_up(word, room))
   wrapping.at_spaces(words.join(" "), room, word => ink.width(word))
 }
@@ -119,13 +119,20 @@ fn column(thefts: [Theft], sleepers: Sleepers, x: Int, top: Int) -> Passage {
   for theft in thefts {
     time = clock_time(theft.minute)
     svg.add("<text x='{x + indent - 10}' y='{y + row_height}' text-anchor='end'>{time}</text>")
-    for row in rows(report(theft, sleepers)) {
+    for row in rows(report(theft, sleepers), F64(column_width - indent) / type_size) {
       y += row_height
       svg.add("<text x='{x + indent}' y='{y}'>{row}</text>\n")
     }
   }
 
   Passage { svg, bottom: y }
+}
+
+pub fn heading(words: Str, y: Int) -> Html {
+  """
+    <path d="M70 {y - 4}H375M625 {y - 4}H930" stroke="{ink.black}"/>
+    {ink.plain_line(words, F64(y), 14.0, 240.0, ink.red)}
+    """
 }
 
 // No theft is left out, so this takes as much of the poster below `top` as it needs.
@@ -145,8 +152,7 @@ pub fn draw(record: Record, sleepers: Sleepers, top: Int) -> Passage {
 
   bottom += 26
   svg: Html = """
-    <path d="M70 {top - 4}H375M625 {top - 4}H930" stroke="{ink.black}"/>
-    {ink.plain_line("THE NIGHT’S THEFTS", F64(top), 14.0, 240.0, ink.red)}
+    {heading("THE NIGHT’S THEFTS", top)}
     <g id="thefts" font-size="{type_size}" fill="{ink.black}">
     {list}</g>
     {ink.plain_line(reckoning(record, sleepers), F64(bottom), 13.0, 880.0)}

@@ -54,7 +54,7 @@ const moon: Html = """
   </g>
   """
 
-fn sky(minute: Minute) -> Html {
+fn sky(minute: Minute, id_prefix: Literal) -> Html {
   var parts = List<Html>()
   for ray in -7..=7 {
     parts.push("<path d='M0 0-46-880H46Z' transform='translate(500 1040) rotate({ray * 12})'/>\n")
@@ -69,8 +69,8 @@ fn sky(minute: Minute) -> Html {
   }
 
   """
-    <clipPath id="sky"><rect x="76" y="350" width="848" height="670"/></clipPath>
-    <g clip-path="url(#sky)" fill="{twilight}">
+    <clipPath id="{id_prefix}sky"><rect x="76" y="350" width="848" height="670"/></clipPath>
+    <g clip-path="url(#{id_prefix}sky)" fill="{twilight}">
     <rect x="76" y="350" width="848" height="670" fill="{navy}"/>
     {parts}
     {if minute == dawn { sun } else { moon }}
@@ -134,7 +134,15 @@ fn pose(blanket: Blanket, side: Side, is_wound: Bool) -> (Mood, Cover) {
 const sleeper_feet = 29.0
 const smallest_sleeper = 130.0
 
-pub fn draw(blanket: Blanket, minute: Minute) -> Html {
+// Where a stage stands on the poster, and how large. Each needs its own ids, or its blanket would
+// cast another's shadow.
+pub table Venue | id_prefix: Literal | scale: F64 {
+  main_stage    | ""                 | 1.0
+  left_frame    | "left-"            | 0.49
+  right_frame   | "right-"           | 0.49
+}
+
+pub fn draw(blanket: Blanket, minute: Minute, venue: Venue = :main_stage) -> Html {
   laid = layout.lay_out(blanket)
   unit = max(sleeper_feet, smallest_sleeper / Camera.showing(laid.joints).scale) / artiste.height
   extent = vec2(artiste.half_width, artiste.height / 2.0).scale(unit)
@@ -152,9 +160,10 @@ pub fn draw(blanket: Blanket, minute: Minute) -> Html {
   }
 
   camera = Camera.showing(laid.joints + corners)
-  scene: Html = "{stripes.draw(laid.joints, camera.scale)}\n{sleepers}"
+  scene: Html =
+    "{stripes.draw(laid.joints, camera.scale * venue.scale, venue.id_prefix)}\n{sleepers}"
   """
-    {sky(minute)}
+    {sky(minute, venue.id_prefix)}
     {camera.frame(scene)}
     <g stroke="{black}" stroke-width="2.5" stroke-linejoin="round">
     {canopy()}

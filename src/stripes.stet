@@ -13,7 +13,7 @@ fn path_through(joints: [Point]) -> Text {
 
 // `scale` is the poster's units to a foot. From very far away, the blanket is drawn wider than it
 // is, so that it still shows.
-pub fn draw(joints: [Point], scale: F64) -> Html {
+pub fn draw(joints: [Point], scale: F64, id_prefix: Literal) -> Html {
   width = max(blanket_width, 2.0 / scale)
   has_hems = scale > 2.0  // From further away, they would blot out the colours.
 
@@ -33,11 +33,11 @@ pub fn draw(joints: [Point], scale: F64) -> Html {
   // A plain lining lies under the stripes, and shows when they're too fine to.
   """
     <g fill="none" stroke="{ink.black}" stroke-linejoin="round">
-    <use href="#blanket" x=".35" y=".45" opacity=".5" stroke-width="{width.to_fixed(2)}"/>
+    <use href="#{id_prefix}blanket" x=".35" y=".45" opacity=".5" stroke-width="{width.to_fixed(2)}"/>
     <g stroke="{ink.cream}" stroke-width="{(width * 0.8).to_fixed(2)}">
-    <path id="blanket" d="{path_through(joints)}"/>
+    <path id="{id_prefix}blanket" d="{path_through(joints)}"/>
     </g>
-    <g id="stripes" stroke-width="{(width * 0.8).to_fixed(2)}">
+    <g id="{id_prefix}stripes" stroke-width="{(width * 0.8).to_fixed(2)}">
     {stripes}</g>
     </g>
     """

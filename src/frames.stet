@@ -1,0 +1,65 @@
+// Shows each sleeper's finest hour on a small copy of the stage, under a caption.
+import markup
+import ./flourish { Side }
+import ./ink
+import ./night { Record }
+import ./schedule { Minute }
+import ./script { Script }
+import ./small_print { Passage, finest_share }
+import ./stage { Venue }
+
+const spacing = 452  // from the middle of one frame to the middle of the other
+
+// A caption's last row stands between the tops of the bedposts.
+const caption_width = 390.0
+const caption_size = 18.0
+const row_height = 22
+
+// From a caption's last baseline to the top of the canopy, and to the foot of the bedposts.
+const canopy_drop = 10
+const frame_height = 364
+
+data Frame { side: Side, minute: Minute, caption: List<Text> }
+
+fn Frame.draw(self, script: Script, x: Int, baseline: Int) -> Html {
+  var rows = List<Html>()
+  for at, row in @caption {
+    y = baseline - (@caption.size - 1 - at) * row_height
+    rows.push(
+      "<text x='{x}' y='{y}' font-size='{caption_size}' text-anchor='middle'>{row}</text>\n"
+    )
+  }
+
+  // The night is performed again, just as --at would have it.
+  blanket = night.perform(script, @minute).blanket
+  venue: Venue = if @side == :left { :left_frame } else { :right_frame }
+  """
+    <g id="{venue.id_prefix}frame">
+    <g fill="{ink.black}">{rows}</g>
+    <g transform="translate({x} {baseline + canopy_drop}) scale({venue.scale}) translate(-500 -336)">
+    {stage.draw(blanket, @minute, venue)}
+    </g>
+    </g>
+
+    """
+}
+
+// There's nothing to draw if neither sleeper ever held any blanket.
+pub fn draw(script: Script, record: Record, top: Int) -> Passage? {
+  frames = Side.all.filter_map(side => {
+    finest = try record.finest_hour(side)
+    words = finest_share(finest, script.sleepers, side)
+    caption = small_print.rows(words, caption_width / caption_size)
+    Frame { side, minute: finest.minute, caption }
+  })
+
+  most_rows = try frames.map(frame => frame.caption.size).max()
+  baseline = top + 16 + most_rows * row_height
+  var svg =
+    small_print.heading(if frames.size == 1 { "A FINEST HOUR" } else { "THEIR FINEST HOURS" }, top)
+  for at, frame in frames {
+    svg.add(frame.draw(script, 500 - (frames.size - 1) * spacing / 2 + at * spacing, baseline))
+  }
+
+  Passage { svg, bottom: baseline + frame_height }
+}
