@@ -211,6 +211,18 @@ spec fn net_takings(thefts: [Theft]) -> Int {
   thefts.sum(theft => if theft.thief == :left { theft.feet } else { -theft.feet })
 }
 
+// Brings the shares up to date after a turn that left this much slack, and returns what was gained.
+// Measuring both drawings again would slow a full night by a fifth.
+fn tally(edit shares: Shares, side: Side, slack: Size, stolen: Int) -> Int {
+  gained = shares.slack - slack + stolen
+  shares = match side {
+    :left => Shares { left: shares.left + gained, right: shares.right - stolen, slack }
+    :right => Shares { left: shares.left - stolen, right: shares.right + gained, slack }
+  }
+
+  gained
+}
+
 // How many of the script's turns count at this time.
 fn turns_begun(script: Script, minute: Minute) -> Size {
   claim result <= script.order.size
@@ -241,6 +253,7 @@ pub fn perform(script: Script, minute: Minute = dawn) -> Record {
   claim -result.blanket.right.total() <= net_takings(result.thefts) <= result.blanket.left.total()
 
   var blanket = Blanket(script.length), entries = List<Entry>(), thefts = List<Theft>()
+  var shares = blanket.shares()
   for taken, position in script.order[..turns_begun(script, minute)] {
     invariant after_turns(script, taken) == blanket
     invariant is_full_record(thefts, script, taken)
@@ -249,14 +262,12 @@ pub fn perform(script: Script, minute: Minute = dawn) -> Record {
     invariant -blanket.right.total() <= net_takings(thefts) <= blanket.left.total()
 
     turn = script.turns[position]
-    (began, had) = (taken * script.pace, blanket.drawing(turn.side).feet())
-    outcome = take_turn(edit blanket, turn, began)
+    outcome = take_turn(edit blanket, turn, taken * script.pace)
     prove after_turns(script, taken + 1) == blanket
     proof record_grows(thefts, outcome, script, taken)
+    gained = tally(edit shares, turn.side, blanket.slack, stolen: outcome?.feet else 0)
+    entries.push(Entry { minute: taken * script.pace, position, gained, shares })
     if outcome is some(theft) { thefts.push(theft) }
-
-    shares = blanket.shares()
-    entries.push(Entry { minute: began, position, gained: shares.held_by(turn.side) - had, shares })
   }
 
   Record { minute, blanket, entries, thefts }
