@@ -105,7 +105,7 @@ spec fn after_movements(blanket: Blanket, side: Side, movements: [Movement]) -> 
 
 fn take_turn(edit blanket: Blanket, turn: Turn, minute: Int) -> Theft? {
   claim after_movements(old blanket, turn.side, turn.movements) == blanket
-  claim blanket.length == old blanket.length
+  claim blanket.length == old blanket.length and blanket.slack <= old blanket.slack
 
   // A theft is recorded just when the other sleeper has lost something, and for what they lost.
   claim (old blanket).drawing(turn.side.other()).total()
@@ -133,6 +133,7 @@ fn take_turn(edit blanket: Blanket, turn: Turn, minute: Int) -> Theft? {
   for at, movement in turn.movements {
     invariant after_movements(old blanket, turn.side, turn.movements[..at]) == blanket
     invariant blanket.drawing(turn.side.other()).total() <= before.total()
+    invariant blanket.slack <= old blanket.slack
     invariant blanket.slack == 0 or blanket.drawing(turn.side.other()).total() == before.total()
     invariant is_remnant(blanket.drawing(turn.side.other()).flourishes, before.flourishes)
 
@@ -260,6 +261,13 @@ pub fn perform(script: Script, minute: Minute = dawn) -> Record {
     invariant blanket.slack == 0 or thefts.is_empty()
     invariant blanket.length == script.length
     invariant -blanket.right.total() <= net_takings(thefts) <= blanket.left.total()
+    invariant shares.left == blanket.left.total() and shares.right == blanket.right.total()
+    invariant shares.slack == blanket.slack
+    invariant entries.size == taken
+    invariant every at, entry in entries { is_true_entry(entry, script, at) }
+    invariant every entry in entries {
+      entry.shares.left + entry.shares.slack + entry.shares.right == script.length
+    }
 
     turn = script.turns[position]
     outcome = take_turn(edit blanket, turn, taken * script.pace)
@@ -271,4 +279,27 @@ pub fn perform(script: Script, minute: Minute = dawn) -> Record {
   }
 
   Record { minute, blanket, entries, thefts }
+}
+
+proof fn later_turns_dont_matter(script: Script, stopped: Script, taken: Int) {
+  require stopped.length == script.length and stopped.turns == script.turns
+  require 0 <= taken <= stopped.order.size <= script.order.size
+  require stopped.order == script.order[..stopped.order.size]
+  claim after_turns(stopped, taken) == after_turns(script, taken)
+
+  if taken > 0 { later_turns_dont_matter(script, stopped, taken - 1) }
+}
+
+// At any moment, the blanket is what the script would leave at dawn if its turns stopped there.
+pub proof fn looking_changes_nothing(script: Script, stopped: Script, minute: Minute) {
+  require stopped.length == script.length and stopped.turns == script.turns
+  require stopped.pace == script.pace
+  require stopped.order == script.order[..turns_begun(script, minute)]
+  claim if perform(script, minute) returns shown and perform(stopped, dawn) returns left {
+    shown.blanket == left.blanket
+  }
+
+  prove turns_begun(stopped, dawn) == stopped.order.size
+
+  later_turns_dont_matter(script, stopped, stopped.order.size)
 }
