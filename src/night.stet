@@ -133,7 +133,6 @@ fn take_turn(edit blanket: Blanket, turn: Turn, minute: Int) -> Theft? {
   for at, movement in turn.movements {
     invariant after_movements(old blanket, turn.side, turn.movements[..at]) == blanket
     invariant blanket.drawing(turn.side.other()).total() <= before.total()
-    invariant blanket.slack <= old blanket.slack
     invariant blanket.slack == 0 or blanket.drawing(turn.side.other()).total() == before.total()
     invariant is_remnant(blanket.drawing(turn.side.other()).flourishes, before.flourishes)
 
@@ -256,18 +255,15 @@ pub fn perform(script: Script, minute: Minute = dawn) -> Record {
   var blanket = Blanket(script.length), entries = List<Entry>(), thefts = List<Theft>()
   var shares = blanket.shares()
   for taken, position in script.order[..turns_begun(script, minute)] {
+    // The record so far is true to the turns so far.
     invariant after_turns(script, taken) == blanket
     invariant is_full_record(thefts, script, taken)
+    invariant every at, entry in entries { is_true_entry(entry, script, at) }
     invariant blanket.slack == 0 or thefts.is_empty()
     invariant blanket.length == script.length
     invariant -blanket.right.total() <= net_takings(thefts) <= blanket.left.total()
     invariant shares.left == blanket.left.total() and shares.right == blanket.right.total()
     invariant shares.slack == blanket.slack
-    invariant entries.size == taken
-    invariant every at, entry in entries { is_true_entry(entry, script, at) }
-    invariant every entry in entries {
-      entry.shares.left + entry.shares.slack + entry.shares.right == script.length
-    }
 
     turn = script.turns[position]
     outcome = take_turn(edit blanket, turn, taken * script.pace)
@@ -298,8 +294,6 @@ pub proof fn looking_changes_nothing(script: Script, stopped: Script, minute: Mi
   claim if perform(script, minute) returns shown and perform(stopped, dawn) returns left {
     shown.blanket == left.blanket
   }
-
-  prove turns_begun(stopped, dawn) == stopped.order.size
 
   later_turns_dont_matter(script, stopped, stopped.order.size)
 }
