@@ -13,12 +13,13 @@ def lines(count, line):
     return "".join(line(at) + "\n" for at in range(count))
 
 
-def check(name, script, fault=None, megabytes=200):
-    """Expects a poster, or else an announcement that blames the line numbered `fault`."""
+def check(name, script, fault=None, megabytes=200, options=()):
+    """Expects a poster or a diary, or else an announcement that blames the line numbered `fault`."""
     with open("night", "w", encoding="utf-8") as night:
         night.write(script)
     with open("poster", "wb") as poster, open("announcement", "wb") as announcement:
-        child = subprocess.Popen([os.environ["PROGRAM"], "night"], stdout=poster, stderr=announcement)
+        command = [os.environ["PROGRAM"], "night", *options]
+        child = subprocess.Popen(command, stdout=poster, stderr=announcement)
     _, status, usage = os.wait4(child.pid, 0)
 
     with open("poster", "rb") as poster, open("announcement", "rb") as announcement:
@@ -26,7 +27,8 @@ def check(name, script, fault=None, megabytes=200):
         ending, said = poster.read(), announcement.read(200)
     code = os.waitstatus_to_exitcode(status)
     if fault is None:
-        assert (code, ending, said) == (0, b"</svg>\n", b""), (name, code, said)
+        expected = b"dtime.\n" if "--diary" in options else b"</svg>\n"
+        assert (code, ending, said) == (0, expected, b""), (name, code, said)
     else:
         assert (code, ending) == (1, b"") and b"on line %d." % fault in said, (name, code, said)
 
@@ -72,3 +74,8 @@ check("names that are too long", feud("É&&" * 20_000), fault=1)
 # Turns and stolen goods are written out, but a night has room for only so many of them.
 tucks = f"{BED}habit a: tuck 1 {MANY} times\n" + "B: a\n" * 10 + "A: a\nB: a\n" * 235
 check("the fullest night", tucks, megabytes=800)
+check("its diary", tucks, megabytes=800, options=["--diary"])
+
+# A frame performs the night again, as far as its hour.
+late = tucks.removesuffix("A: a\nB: a\n") + "B: a\nA: roll 100000"
+check("a late finest hour", late, megabytes=1000, options=["--finest", "--at", "5.59am"])
