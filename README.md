@@ -14,6 +14,27 @@ Open the poster in a browser. With no script named, the command reads standard i
 | [goodnight](nights/goodnight.night) | Edmund's "goodnight" is abridged to "go". |
 | [loops](nights/loops.night) | A ring of somersaults, and the same 54 feet stolen all night. |
 
+## Before dawn
+
+Three options show the rest of the night. They work alone or together.
+
+    tmp/main nights/icicle.night --at 10.30pm -o tmp/rosette.svg
+    tmp/main nights/goodnight.night --finest -o tmp/goodnight.svg
+    tmp/main nights/icicle.night --diary --at 1.40am
+
+**`--at TIME`** shows the night as it stands then, under a moon. The turns that begin at or before that time count, each of them whole, though the whole script is still checked for mistakes. Write a time from 10 p.m. to 6 a.m. as `11pm`, `1.40am` or `"1:40 A.M."`. At six it's dawn.
+
+**`--finest`** adds a small framed stage below the bill for each sleeper's finest hour, the earliest turn after which their share was greatest. A sleeper who never held any has no frame. It makes no difference to the diary.
+
+**`--diary`** gives plain text in place of the poster, with a line for every turn. The third command above ends:
+
+    1.20 a.m., line 14: Arthur asked for 0 ft and got 0 ft. Mabel, 540 ft. Arthur, 330 ft. Slack, 30 ft.
+    1.40 a.m., line 15: Mabel asked for 60 ft and got 60 ft. Mabel, 600 ft. Arthur, 300 ft. Slack, 0 ft.
+      Mabel took 30 ft from Arthur: part of a tuck.
+    Finest hour: Mabel, 600 ft at 1.40 a.m.
+    Finest hour: Arthur, 330 ft at 10.00 p.m.
+    At 1.40 a.m.: Mabel, 600 ft. Arthur, 300 ft. Slack, 0 ft. In all, 900 ft, as at bedtime.
+
 ## Writing a night
 
     night "A Small Disagreement"    # optional
@@ -49,30 +70,35 @@ A `habit` names some movements, and may use earlier habits. Any movement or habi
 ## How sure we are
 
 **Proved,** for every script:
-- Reading it comes to an end, and so does making its poster. A mistake is blamed on a line that the script has, and every turn that's taken begins before six.
+- Reading it comes to an end, and so does making its poster or diary. A mistake is blamed on a line that the script has, and every turn that's taken begins before six.
 
-**Proved,** for every night that's performed:
+**Proved,** for every night that's performed, as far as any time:
 - The slack and the two drawings always add up to the blanket's length.
 - A movement uses the slack first, and gets all that it asks for or else the whole blanket. It robs nobody while the slack is enough, and takes only from the newest end of the other's drawing.
 - What a movement gains goes into one new flourish of the shape asked for, which sets off the way that the sleeper faced. Their earlier flourishes are left alone.
-- The blanket at dawn is what all the movements of all the turns come to, in order.
-- The night's record has one theft for each turn in which the other sleeper lost something, in order, and no others. Each has that turn's minute and sleeper, the feet that were lost, and just the flourishes that were lost or shortened. What a sleeper is said to have stolen, less what was stolen from them, is never more than they hold at dawn.
+- Just the turns that begin at or before that time count. The blanket is what all their movements come to, in order, and is the same one that the script would leave at dawn if its turns stopped there.
+- The night's record has one entry for each of those turns, in order, with its minute, the feet that its sleeper gained and the shares after it. Those shares add up to the blanket's length.
+- The entry that's chosen as a sleeper's finest hour is the earliest in which their share was greatest. There's none just when they hold nothing in every entry.
+- The night's record has one theft for each turn in which the other sleeper lost something, in order, and no others. Each has that turn's minute and sleeper, the feet that were lost, and just the flourishes that were lost or shortened. What a sleeper is said to have stolen, less what was stolen from them, is never more than they hold.
 - The blanket is laid out as one chain with four links for each foot. It runs through the left drawing from its newest flourish, then the slack, and then the right drawing from its oldest. Only coils are joined into one.
 - The fair draw is chosen for the bill just when the shares are equal and not nothing, and the icicle just when one sleeper alone has nothing. The statues, the shiver and the martyr follow their rules in NOTES.md too.
 - The speciality that's chosen for a drawing is one that took at least as many feet as any other, and the pose that's chosen for a sleeper is cold just when they have less than the other.
 
-**Where the proofs stop.** They begin with the turns as they've been read, and end before anything is written as SVG. They don't say how far a roll turns its sleeper, which way a robbed sleeper faces, or which way each link of a shape points. Nor do they rule out a panic, or limit time and memory.
+**Where the proofs stop.** They begin with the turns as they've been read, and end before anything is written as SVG or as a diary. They don't say how far a roll turns its sleeper, which way a robbed sleeper faces, or which way each link of a shape points. Nor do they rule out a panic, or limit time and memory.
 
 **Only tested:**
 - What a script's words mean, which line is the one at fault, and that a damaged script ends in a poster or an announcement. Habits are compared with a model that writes each one out, and repeats with one that steps through the night.
 - The shapes and the turning, and that each link is a quarter of a foot.
-- That the record reaches the small print, with the right times, names and goods. Generated nights without letters are compared with a model that moves a foot at a time, and letters have examples.
+- Reading the time after `--at`, which is tried for every minute of the day in 20 spellings.
+- That the record reaches the small print and the diary, with the right times, names and goods, and that the diary has each turn's line and the feet that it asked for. Generated nights without letters are compared with a model that moves a foot at a time, and letters have examples.
+- That a poster at an earlier time is that of the script cut short, but for its sky and its time. That each frame has the right caption, shows what `--at` does, and covers nothing.
+- That the examples' posters without options stay the same, byte for byte.
 - That the bill prints each name with its own title, and that each sleeper is drawn at their own end, with the whole blanket in view.
 - That no line of type meets another or crosses the border, by the widths of Times for ASCII and a few other characters. A viewer that uses a wider font may differ.
-- That a poster isn't saved over its script, which test/own_script.py tries through links and pipes.
-- That the SVG's blanket is in one piece of the right length, which test/posters.py measures.
-- Time and memory. test/long_scripts.py runs scripts of up to about 1 MB, built to be costly. The fullest night takes about a second and 330 MB. Beyond that, memory grows with the script, by about 60 times its size in the worst case that we measured.
+- That a poster or a diary isn't saved over its script, which test/own_script.py tries for a poster through links and pipes.
+- That the SVG's blanket, and each frame's, is in one piece of the right length, which test/posters.py measures.
+- Time and memory. test/long_scripts.py runs scripts of up to about 1 MB, built to be costly. The fullest night takes about a second and 330 MB, or two seconds and 430 MB with `--finest`. Beyond that, memory grows with the script, by about 60 times its size in the worst case that we measured. A poster can reach about 40 MB, and three times that with its frames. Chromium took a minute and a half to show one of 108 MB.
 
 **Checked at run time:** the indexes, sums and ranges that the compiler couldn't prove safe, which `stet review --guards` lists. One that failed would stop the command with exit code 101. No script is known to do that.
 
-The code that reads a script and makes its poster can't reach a clock, a file or a random number, which the compiler checks. That a script gives the same bytes twice is also tested.
+The code that reads a script and makes its poster or diary can't reach a clock, a file or a random number, which the compiler checks. That a script gives the same bytes twice is also tested.
