@@ -1,8 +1,7 @@
 # Notes
 
 ## Open questions about the spec
-- **May the hour of `--at` begin with a zero?** We take `01:30 am` as 1.30 a.m., since clocks show it so. An hour of three digits is refused.
-- **Does a line's number in the diary have commas?** We write `line 1004`, as the ringmaster does. On the poster, only feet have them.
+- **Do the movements that a `mirror` copies count towards the 10,000 in a turn?** We count them, since that night written out by hand would be refused. Otherwise two sleepers who each `mirror 2 times` would double their turns all night.
 
 ## Rules that must always hold
 1. The blanket always keeps its length: the slack and the two drawings add up to it, and so does the blanket on the poster and in each frame, at every moment shown.
@@ -12,6 +11,7 @@
 5. The same script and options give the same poster or diary.
 6. Every script ends in a poster or a diary, or in an announcement that names the line at fault. The whole script is checked, whatever time is shown.
 7. Looking never changes the night. Any moment shows just what the script would leave if its turns stopped there, and the diary, the frames and the poster agree.
+8. A night with `mirror` gives the same poster and diary as that night with the movements written out by hand.
 
 ## Other rules that a user would notice
 - Turns needn't alternate. One sleeper may take several in a row.
@@ -29,9 +29,11 @@
 - `until morning` may stop partway through any round but its first, and no turn can follow it. A turn counts if it begins before six.
 - `sleepers`, `blanket` and `pace` come before the first turn. The last `pace` wins, but a second title, pair of sleepers or blanket is a mistake.
 - Capitals make no difference to a name or a word, except that the Turkish ı and İ have to be written the same way each time. A sleeper's name may have several words, but not "and".
+- Every `mirror` in a turn copies the same turn, so `mirror 2 times` doesn't swap back. A turn of nothing but snores is still the latest turn.
+- A `mirror` with nothing to copy, or one that makes a turn too long in any round of a repeat, is blamed on the turn's line, even if the word is in a habit. A round that morning cuts off isn't checked. Until a habit is used, each `mirror` in it counts as one movement.
 - Only the first mistake is announced, and nothing is written. An unclosed or overlong repeat is blamed on its first line, but if morning comes in its first round, the blame falls on the turn that's too late.
 - A poster or a diary is never saved over its script, or over an exact copy, even if the script came through a pipe.
-- `--at` counts the turns that begin at or before its time, each of them whole. 6.00 a.m. is dawn, and any earlier time has a moon. A wrong time is refused before the script is read.
+- `--at` counts the turns that begin at or before its time, each of them whole. 6.00 a.m. is dawn, and any earlier time has a moon. Its hour may begin with a zero, as in `01:30 am`, but can't have three digits. A wrong time is refused before the script is read.
 - A sleeper's finest hour is the earliest of the turns that count after which their share was greatest. One who never held any has none.
-- In the diary, a turn in a repeat has its own line's number each time, and a turn that uses a habit has the turn's and not the habit's. What it got includes what it stole.
+- In the diary, a turn in a repeat has its own line's number each time, and a turn that uses a habit has the turn's and not the habit's. What it got includes what it stole, and what it asked for includes what a `mirror` copied. A line's number has no commas.
 - A frame always has a moon, since every turn begins before six. A long name in its caption is wrapped. If neither sleeper has a finest hour, `--finest` adds nothing.
