@@ -23,6 +23,16 @@ pub fn Movement.feet_asked(self) -> Int {
   }
 }
 
+// The same movement with left and right swapped. Letters aren't, so that words still read properly.
+pub fn Movement.mirrored(self) -> Movement {
+  match self {
+    :draw(:roll(degrees, over), feet) => :draw(:roll(-degrees, over), feet)
+    :draw(:coil(side), feet) => :draw(:coil(side.other()), feet)
+    :kick(degrees) => :kick(-degrees)
+    :draw(:tuck | :letter(_), _) | :write(_, _) | :snore => self
+  }
+}
+
 type Verb = roll | coil | tuck | kick | mutter | snore
 
 pub fn read_feet(edit line: Line) -> Feet { line.amount("foot", "feet", 1, max_feet) }
