@@ -5,8 +5,9 @@ import ./handwriting { Letter }
 import ./line { Line }
 import ./routine { Routine, Step }
 
-// Habits multiply, so without a limit a few lines could outlast the audience.
-const max_movements = 10_000
+// Habits and mirrors multiply, so without a limit a few lines could outlast the audience.
+pub const max_movements = 10_000
+pub const too_many_movements = "The doctor forbids more than {max_movements} movements in one turn."
 
 pub type Movement =
   | draw(Shape, Feet)
@@ -33,7 +34,7 @@ pub fn Movement.mirrored(self) -> Movement {
   }
 }
 
-type Verb = roll | coil | tuck | kick | mutter | snore
+type Verb = roll | coil | tuck | kick | mutter | snore | mirror
 
 pub fn read_feet(edit line: Line) -> Feet { line.amount("foot", "feet", 1, max_feet) }
 
@@ -61,24 +62,25 @@ fn read_muttering(edit line: Line) -> List<Movement> {
   List.filled_by(letters.size, at => :write(letters[at], letters[letters.size - 1 - at]))
 }
 
-fn read_verb(edit line: Line, verb: Verb) -> List<Movement> {
+fn read_verb(edit line: Line, verb: Verb) -> Routine {
   match verb {
     :roll => {
       feet = read_feet(edit line)
       degrees = if eat_side(edit line) is some(side) { read_angle(edit line, side) } else { 0 }
-      [:draw(:roll(degrees, feet), feet)]
+      Routine.of([:draw(:roll(degrees, feet), feet)])
     }
     :coil => {
       side = read_side(edit line)
-      [:draw(:coil(side), read_feet(edit line))]
+      Routine.of([:draw(:coil(side), read_feet(edit line))])
     }
-    :tuck => [:draw(:tuck, read_feet(edit line))]
+    :tuck => Routine.of([:draw(:tuck, read_feet(edit line))])
     :kick => {
       side = read_side(edit line)
-      [:kick(read_angle(edit line, side))]
+      Routine.of([:kick(read_angle(edit line, side))])
     }
-    :mutter => read_muttering(edit line)
-    :snore => [:snore]
+    :mutter => Routine.of(read_muttering(edit line))
+    :snore => Routine.of([:snore])
+    :mirror => Routine.mirror()
   }
 }
 
@@ -107,7 +109,7 @@ pub fn Habits.form(edit self, name: Str, edit line: Line) {
 fn read_movement(edit line: Line, habits: Habits) -> Routine {
   word = line.word("a movement")
   key = unicode.name_key(word)
-  if Verb.from_name(key) is some(verb) { return Routine.of(read_verb(edit line, verb)) }
+  if Verb.from_name(key) is some(verb) { return read_verb(edit line, verb) }
   if habits.by_name.get(key) is some(habit) { return habit }
 
   known = Verb.all.map(verb => "{verb.name}") + habits.by_name.keys()
@@ -127,9 +129,7 @@ pub fn read_routine(edit line: Line, habits: Habits) -> Routine {
     once = read_movement(edit line, habits)
     times = line.times(max_movements)
     size += once.size * times
-    if size > max_movements {
-      fail line.mistake("The doctor forbids more than {max_movements} movements in one turn.")
-    }
+    if size > max_movements { fail line.mistake(too_many_movements) }
 
     steps.push(Step { routine: once, times })
     if line.is_finished() { return Routine.series(steps) }

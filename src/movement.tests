@@ -1,6 +1,6 @@
 fn written(text: Str) -> List<Movement> {
   var line = Line(1, text)
-  read_routine(edit line, Habits()).written_out()
+  read_routine(edit line, Habits()).written_out([])
 }
 
 test "a mirror swaps left and right, and nothing else" {

@@ -3,7 +3,8 @@ import ./blanket { Blanket, Drawing, Shares, is_extended, is_remnant }
 import ./flourish { Flourish, Shape, Side, writes_backwards }
 import ./movement { Movement }
 import ./schedule { Minute, dawn }
-import ./script { Script, Turn }
+import ./script { Script }
+import ./turns { Turn }
 
 // The flourishes that were pulled right out, newest first, and then one that was only shortened.
 pub data Goods { whole: List<Shape>, part: Shape? }

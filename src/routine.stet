@@ -2,16 +2,19 @@
 // room for its own line alone, however many movements it stands for.
 import ./movement { Movement }
 
-// `size` is how many movements there are when it's written out.
-pub type Routine { pub readonly size: Int, body: Frozen<Body> }
+// `size` is how many movements there are when it's written out, and `mirrors` is how many of those
+// are mirrors. Each counts as one, which is the least that it can stand for.
+pub type Routine { pub readonly size: Int, pub readonly mirrors: Int, body: Frozen<Body> }
 
-type Body = plain(List<Movement>) | series(List<Step>)
+type Body = plain(List<Movement>) | mirror | series(List<Step>)
 
 pub data Step { routine: Routine, times: Int }
 
 pub fn Routine.of(take movements: List<Movement>) -> Routine {
-  Routine { size: movements.size, body: Frozen.of(:plain(movements)) }
+  Routine { size: movements.size, mirrors: 0, body: Frozen.of(:plain(movements)) }
 }
+
+pub fn Routine.mirror() -> Routine { Routine { size: 1, mirrors: 1, body: Frozen.of(:mirror) } }
 
 pub fn Routine.series(take steps: List<Step>) -> Routine {
   // A new name for a routine adds no level. So each level is larger than those below it, and the
@@ -19,21 +22,29 @@ pub fn Routine.series(take steps: List<Step>) -> Routine {
   if steps is [only] and only.times == 1 { return only.routine }
 
   size = steps.sum(step => step.routine.size * step.times)
-  Routine { size, body: Frozen.of(:series(steps)) }
+  mirrors = steps.sum(step => step.routine.mirrors * step.times)
+  Routine { size, mirrors, body: Frozen.of(:series(steps)) }
 }
 
-fn Routine.add_to(self, edit movements: List<Movement>) {
+// How many movements there are if each mirror stands for `reflection`.
+pub fn Routine.size_with(self, reflection: [Movement]) -> Int {
+  @size + @mirrors * (reflection.size - 1)
+}
+
+fn Routine.add_to(self, edit movements: List<Movement>, reflection: [Movement]) {
   match @body {
     :plain(own) => movements.extend(own)
+    :mirror => movements.extend(reflection)
     :series(steps) => for step in steps {
-      for _ in 0..step.times { step.routine.add_to(edit movements) }
+      for _ in 0..step.times { step.routine.add_to(edit movements, reflection) }
     }
   }
 }
 
-pub fn Routine.written_out(self) -> List<Movement> {
+// Each mirror stands for `reflection`.
+pub fn Routine.written_out(self, reflection: [Movement]) -> List<Movement> {
   var movements = List<Movement>()
-  movements.reserve(@size)
-  @add_to(edit movements)
+  movements.reserve(@size_with(reflection))
+  @add_to(edit movements, reflection)
   movements
 }

@@ -119,10 +119,8 @@ pub fn Schedule.close(edit self, line: Line) {
   if block.repeat is :until_morning { @is_over = true }
 }
 
-pub fn Schedule.finish(self) -> List<Size> {
+pub fn Schedule.finish(self) {
   if @blocks.last() is some(block) {
     fail Mistake { line: block.line, complaint: "What begins here has no 'end'. All things must." }
   }
-
-  @order
 }

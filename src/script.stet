@@ -3,9 +3,10 @@
 import unicode
 import ./flourish { Feet, Side }
 import ./line { Line }
-import ./movement { Habits, Movement, read_feet, read_routine }
+import ./movement { Habits, read_feet, read_routine }
 import ./ringmaster { Mistake }
 import ./schedule { Pace, Schedule, night_minutes }
+import ./turns { Cue, Turn, Turns }
 
 pub data Sleepers { left: Text, right: Text }
 
@@ -13,15 +14,12 @@ pub fn Sleepers.name(self, side: Side) -> Str {
   if side == :left { @left } else { @right }
 }
 
-// `line` is the number of the line that it's written on.
-pub data Turn { line: Int, side: Side, movements: List<Movement> }
-
 pub data Script {
   title: Text?,
   sleepers: Sleepers,
   length: Feet,
   pace: Pace,
-  turns: List<Turn>,  // as they're written
+  turns: List<Turn>,  // written out, and again for each round of one that has a mirror
   order: List<Size>,  // the position in `turns` of each one that's taken
 }
 
@@ -33,7 +31,7 @@ type Reader {
   sleepers: Sleepers? = none,
   length: Feet? = none,
   habits: Habits = Habits(),
-  turns: List<Turn> = [],
+  turns: Turns = Turns(),
   schedule: Schedule = Schedule(),
 }
 
@@ -77,9 +75,16 @@ fn Reader.read_turn(edit self, edit line: Line, name: Str) {
     "'{name}' is not in this bed. It holds {sleepers.left} and {sleepers.right}."
   )
 
-  @schedule.add(line, @turns.size)
-  movements = read_routine(edit line, @habits).written_out()
-  @turns.push(Turn { line: line.number, side, movements })
+  @schedule.add(line, @turns.cue_count())
+  routine = read_routine(edit line, @habits)
+  @turns.add(Cue { line: line.number, side, routine })
+}
+
+// A repeat's first round was taken as it was read, so that mistakes are found in order.
+fn Reader.end_repeat(edit self, line: Line) {
+  taken = @schedule.order.size
+  @schedule.close(line)
+  for cue in @schedule.order[taken..] { @turns.repeat(cue) }
 }
 
 fn settled_twice(line: Line, what: Str) -> Mistake {
@@ -125,7 +130,7 @@ fn Reader.read_line(edit self, edit line: Line) {
     if not line.eat("morning") { fail line.disappointment("'morning'") }
     @schedule.open(line, :until_morning)
   } else if line.eat("end") {
-    @schedule.close(line)
+    @end_repeat(line)
   } else if line.eat("habit") {
     fail line.mistake("A habit's name is followed by a colon, as in: habit fidget: tuck 9")
   } else if not line.is_finished() {
@@ -167,12 +172,15 @@ pub fn parse(source: [u8]) -> Script fails Mistake uses nothing {
     reader.read_line(edit line)
   }
 
+  sleepers = reader.sleepers else fail Mistake { line: last_line, complaint: no_sleepers }
+  length = reader.length else fail Mistake { line: last_line, complaint: no_blanket }
+  reader.schedule.finish()
   Script {
     title: reader.title,
-    sleepers: reader.sleepers else fail Mistake { line: last_line, complaint: no_sleepers },
-    length: reader.length else fail Mistake { line: last_line, complaint: no_blanket },
+    sleepers,
+    length,
     pace: reader.schedule.pace,
-    turns: reader.turns,
-    order: reader.schedule.finish(),
+    turns: reader.turns.all,
+    order: reader.turns.order,
   }
 }

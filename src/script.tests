@@ -1,3 +1,4 @@
+import ./movement { Movement }
 import ./poster
 
 const bed = "sleepers Ann and Old Bob\nblanket 100 feet\n"
@@ -52,6 +53,9 @@ test "a mistake names its line" {
     ("Ann: roll 1 left 4611686018427387904", "degrees from 0 to 360"),
     ("Ann: snore 0 times", "times from 1 to 10000"),
     ("Ann: snore 10000 times, snore", "doctor forbids"),
+    ("Ann: mirror", "nothing to mirror"),
+    ("Ann: mirror left", "promised a comma"),
+    ("habit Mirror: snore", "repertoire already"),
     ("Ann: snore until morning", "the line above"),
     ("habit fuss: snore, fuss", "trained to 'fuss'"),
     ("habit Roll: snore", "repertoire already"),

@@ -1,0 +1,62 @@
+// The turns of a night, written out as they're taken. What a `mirror` stands for depends on the
+// turns before it, so a turn that has one is written out again in each round of a repeat.
+import ./flourish { Side }
+import ./movement { Movement, max_movements, too_many_movements }
+import ./ringmaster { Mistake }
+import ./routine { Routine }
+
+// A turn as the script has it. `line` is the number of the line that it's written on.
+pub data Cue { line: Int, side: Side, routine: Routine }
+
+// A cue, with its habits and mirrors written out.
+pub data Turn { line: Int, side: Side, movements: List<Movement> }
+
+const nothing_to_mirror = "There is nothing to mirror. The other artiste has yet to take a turn."
+
+pub type Turns {
+  pub readonly all: List<Turn>,
+  pub readonly order: List<Size>,  // the position in `all` of each one that's taken
+  cues: List<(Cue, Size)>,         // each with the position in `all` of its first round
+}
+
+pub fn Turns.new() -> Turns { Turns { all: [], order: [], cues: [] } }
+
+// The position that the next cue will have.
+pub fn Turns.cue_count(self) -> Size { @cues.size }
+
+fn Turns.latest(self, side: Side) -> read Turn? {
+  @all[try @order.last_where(position => @all[position].side == side)]
+}
+
+// What a cue comes to if it's taken next.
+fn Turns.write_out(self, cue: Cue) -> Turn {
+  var reflection = List<Movement>()
+  if cue.routine.mirrors > 0 {
+    copied = @latest(cue.side.other())
+      else fail Mistake { line: cue.line, complaint: nothing_to_mirror }
+    reflection = copied.movements.map(movement => movement.mirrored())
+    if cue.routine.size_with(reflection) > max_movements {
+      fail Mistake { line: cue.line, complaint: "{too_many_movements} Mirrored ones count." }
+    }
+  }
+
+  Turn { line: cue.line, side: cue.side, movements: cue.routine.written_out(reflection) }
+}
+
+fn Turns.push(edit self, cue: Cue) {
+  turn = @write_out(cue)
+  @order.push(@all.size)
+  @all.push(turn)
+}
+
+// Takes a turn for the first time.
+pub fn Turns.add(edit self, cue: Cue) {
+  @push(cue)
+  @cues.push((cue, @all.size - 1))
+}
+
+// Takes the cue at this position again. Without a mirror, all of its rounds share one turn.
+pub fn Turns.repeat(edit self, position: Size) {
+  (cue, first_round) = @cues[position]
+  if cue.routine.mirrors > 0 { @push(cue) } else { @order.push(first_round) }
+}

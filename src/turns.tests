@@ -1,0 +1,78 @@
+import ./script
+
+// The first turn is on line 3.
+const bed = "sleepers Ann and Bob\nblanket 100\n"
+
+// The movements of each turn that's taken.
+fn taken(turns: Str) -> List<List<Movement>> {
+  parsed = script.parse(bed + turns)
+  parsed.order.map(position => copy parsed.turns[position].movements)
+}
+
+test "a mirror stands for the other's latest turn, wherever it comes" {
+  expect taken("Ann: tuck 1\nAnn: kick left 2, tuck 3\nBob: snore\nBob: snore, MIRROR, tuck 4")
+    == taken(
+      "Ann: tuck 1\nAnn: kick left 2, tuck 3\nBob: snore\nBob: snore, kick right 2, tuck 3, tuck 4"
+    )
+}
+
+test "every mirror in a turn copies the same turn" {
+  expect taken("habit twice: mirror 2 times\nAnn: kick left 1\nBob: twice 2 times, mirror")
+    == taken("Ann: kick left 1\nBob: kick right 1 5 times")
+}
+
+test "what a mirror stood for is swapped back" {
+  expect taken("Ann: kick left 1\nBob: mirror, kick left 2\nAnn: mirror")[2]
+    == [:kick(1), :kick(-2)]
+}
+
+test "a mirror may differ from round to round" {
+  expect taken("Ann: kick left 1\nrepeat 3\nBob: mirror\nAnn: mirror, snore\nend\nBob: mirror") == [
+    [:kick(1)],
+    [:kick(-1)],
+    [:kick(1), :snore],
+    [:kick(-1), :snore],
+    [:kick(1), :snore, :snore],
+    [:kick(-1), :snore, :snore],
+    [:kick(1), :snore, :snore, :snore],
+    [:kick(-1), :snore, :snore, :snore],
+  ]
+}
+
+test "the rounds of a turn without a mirror aren't written out again" {
+  expect script.parse("{bed}repeat 3\nAnn: snore\nBob: mirror\nend").order == [0, 1, 0, 2, 0, 3]
+}
+
+test "a mirror with nothing to copy is blamed on its turn, and before any later mistake" {
+  turns = each(
+    "habit retort: mirror\nAnn: retort",
+    "Ann: snore\nAnn: mirror",
+    "repeat 2\nAnn: mirror\nBob: snore\nend",
+  )
+  rest = each("", "\nBob: juggle")
+  expect script.parse(bed + turns + rest) fails Mistake { line: 4, complaint: nothing_to_mirror }
+}
+
+test "a habit with a mirror is no mistake until it's used" {
+  expect taken("habit retort: mirror 10000 times\nAnn: snore 2 times").size == 1
+  expect taken("habit retort: mirror 10000 times, snore") fails Mistake { line: 3, .. }
+}
+
+test "mirrored movements count towards the most in a turn" {
+  expect taken("Ann: snore 3333 times\nBob: mirror 3 times, snore")[1].size == 10_000
+  expect taken("Ann: snore 3333 times\nBob: mirror 3 times, snore, snore") fails Mistake {
+    line: 4,
+    complaint: "The doctor forbids more than 10000 movements in one turn. Mirrored ones count.",
+  }
+}
+
+test "a turn that outgrows the limit in a later round is blamed, unless morning comes first" {
+  doubling = "Ann: snore\nuntil morning\nBob: mirror 2 times\nAnn: mirror 2 times\nend"
+  expect taken("pace 35\n{doubling}").last()?.size == 8192
+  expect taken("pace 34\n{doubling}") fails Mistake { line: 7, .. }
+}
+
+test "a sleeper may be called Mirror" {
+  parsed = script.parse("sleepers Mirror and B\nblanket 5\nB: kick left 1\nMirror: mirror")
+  expect parsed.turns[1] == Turn { line: 4, side: :left, movements: [:kick(-1)] }
+}
