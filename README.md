@@ -12,6 +12,7 @@ Open the poster in a browser. With no script named, the command reads standard i
 | [icicle](nights/icicle.night) | Mabel ends in a 900-foot spiral, and Arthur as THE HUMAN ICICLE. |
 | [fair-draw](nights/fair-draw.night) | Two rosettes, four thefts each, and A PERFECTLY FAIR DRAW. |
 | [goodnight](nights/goodnight.night) | Edmund's "goodnight" is abridged to "go". |
+| [heart](nights/heart.night) | Ida draws half a heart, and Otto says only `mirror`. |
 | [loops](nights/loops.night) | A ring of somersaults, and the same 54 feet stolen all night. |
 
 ## Before dawn
@@ -64,8 +65,18 @@ A turn is a name, a colon and some movements with commas between them. The sleep
 | `kick right 60` | Nothing, but turns the sleeper on the spot. |
 | `mutter "mine"` | Joined-up letters, from a to z and spaces. A letter takes 25 to 89 feet. |
 | `snore` | Nothing at all. |
+| `mirror` | All of the other sleeper's latest turn, with left and right swapped. |
 
 A `habit` names some movements, and may use earlier habits. Any movement or habit can be followed by `3 times`, up to 10,000 movements in a turn. Numbers are whole, and `feet`, `degrees` and `minutes` may be left out.
+
+### Mirroring
+
+    Ida: kick right 45, roll 106, roll 164 right 215, coil left 110
+    Otto: mirror    # kick left 45, roll 106, roll 164 left 215, coil right 110
+
+`mirror` swaps the side of every roll, coil and kick. Tucks and snores stay as they are, and muttered words still read properly. It copies what the other asked for, even if they got less or have been robbed since, and the copies count towards the 10,000 movements in a turn.
+
+The latest turn is the one most recently taken, so in a repeat it may differ from round to round. If that turn had a `mirror`, what it stood for is swapped back. Mirroring a sleeper who hasn't yet taken a turn is a mistake.
 
 ## How sure we are
 

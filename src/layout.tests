@@ -98,3 +98,17 @@ test "the blanket lies in one piece of its own length" (
     expect ((joints[at] - joints[at - 1]).length() - 0.25).abs() < 1e-9
   }
 }
+
+const heart: [u8] = embed "../nights/heart.night"
+
+test "the heart's halves are mirror images, which meet at its point and at its cleft" {
+  joints = lay_out(night.perform(script.parse(heart)).blanket).joints
+  point = joints[joints.size / 2]
+  for at, joint in joints {
+    (left, right) = (joint - point, joints[joints.size - 1 - at] - point)
+    expect (left - vec2(-right.x, right.y)).length() < 1e-6 and left.y >= 0.0
+  }
+
+  cleft = joints[110 * links_per_foot] - point
+  expect cleft.x.abs() < blanket_width / 2.0 and cleft.y > 100.0
+}

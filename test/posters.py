@@ -25,6 +25,7 @@ SMALLEST = 'night "</text>]]>&"\nsleepers Zoë <b> and O\'Hara\nblanket 1\n'
 DIGESTS = {
     "fair-draw": "51384f0885a9e4bf",
     "goodnight": "329e209fce741414",
+    "heart": "0c3393fc13a6871a",
     "icicle": "e628a35391790d60",
     "loops": "0bf34f5d94d6c527",
 }
