@@ -79,3 +79,14 @@ check("its diary", tucks, megabytes=800, options=["--diary"])
 # A frame performs the night again, as far as its hour.
 late = tucks.removesuffix("A: a\nB: a\n") + "B: a\nA: roll 100000"
 check("a late finest hour", late, megabytes=1000, options=["--finest", "--at", "5.59am"])
+
+# A turn with a mirror is written out again in every round, but is no longer than any other.
+echoes = "until morning\nB: mirror\nA: mirror\nend"
+mirrored = f"{BED}A: tuck 1 {MANY} times\n{echoes}"
+check("the fullest night of mirrors", mirrored, megabytes=1000, options=["--finest"])
+check("its diary", mirrored, megabytes=800, options=["--diary"])
+check("mirrors that double", f"{BED}A: snore\n{echoes.replace('mirror', 'mirror 2 times')}", fault=7)
+check("a mirror of the most, the most times", f"{large}A: a\nB: mirror {MANY} times", fault=6)
+
+rounds = f"A: snore\nuntil morning\nB: h{MANY - 1}\nend"
+check("the deepest mirror", deepest.replace("h0: snore", "h0: mirror") + rounds, megabytes=800)
