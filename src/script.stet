@@ -84,7 +84,12 @@ fn Reader.read_turn(edit self, edit line: Line, name: Str) {
 fn Reader.end_repeat(edit self, line: Line) {
   taken = @schedule.order.size
   @schedule.close(line)
-  for cue in @schedule.order[taken..] { @turns.repeat(cue) }
+  for at, cue in @schedule.order[taken..] {
+    invariant @turns.order.size == old @turns.order.size + at
+    invariant @turns.cue_lines() == (old @turns).cue_lines()
+
+    @turns.repeat(cue)
+  }
 }
 
 fn settled_twice(line: Line, what: Str) -> Mistake {
@@ -92,9 +97,21 @@ fn settled_twice(line: Line, what: Str) -> Mistake {
 }
 
 fn Reader.read_line(edit self, edit line: Line) {
-  // The blame falls on this line, or on the first of the repeat that it ends.
+  // The blame falls on this line, on the first of the repeat that it ends, or on an earlier turn,
+  // whose mirror may have grown too long in a later round.
   claim if fails mistake {
-    mistake.line == old line.number or mistake.line == (old @schedule).open_lines().last()
+    mistake.line == old line.number
+      or mistake.line == (old @schedule).open_lines().last()
+      or (old @turns).cue_lines().has(mistake.line)
+  }
+
+  claim every cue in @turns.cue_lines() {
+    cue == old line.number or (old @turns).cue_lines().has(cue)
+  }
+
+  // Just the turns in the schedule have been taken.
+  claim if succeeds {
+    @turns.order.size - old @turns.order.size == @schedule.order.size - old @schedule.order.size
   }
 
   claim every open in @schedule.open_lines() {
@@ -164,6 +181,8 @@ pub fn parse(source: [u8]) -> Script fails Mistake uses nothing {
     invariant number + _rest.remaining().size == source.parts('\n').size
     invariant number >= 0 and 1 <= last_line <= max(number, 1)
     invariant every open in reader.schedule.open_lines() { 1 <= open <= number }
+    invariant every cue in reader.turns.cue_lines() { 1 <= cue <= number }
+    invariant reader.turns.order.size == reader.schedule.order.size
 
     number += 1
     var line =

@@ -18,11 +18,15 @@ pub type Turns {
   pub readonly order: List<Size>,  // the position in `all` of each one that's taken
   cues: List<(Cue, Size)>,         // each with the position in `all` of its first round
 }
+  claim every position in @order { position < @all.size }
+  claim every (_, first_round) in @cues { first_round < @all.size }
 
 pub fn Turns.new() -> Turns { Turns { all: [], order: [], cues: [] } }
 
 // The position that the next cue will have.
 pub fn Turns.cue_count(self) -> Size { @cues.size }
+
+pub spec fn Turns.cue_lines(self) -> [Int] { @cues.map(((cue, _)) => cue.line) }
 
 fn Turns.latest(self, side: Side) -> read Turn? {
   @all[try @order.last_where(position => @all[position].side == side)]
@@ -51,12 +55,20 @@ fn Turns.push(edit self, cue: Cue) {
 
 // Takes a turn for the first time.
 pub fn Turns.add(edit self, cue: Cue) {
+  claim if fails mistake { mistake.line == cue.line }
+  claim if succeeds { @order.size == old @order.size + 1 }
+  claim every line in @cue_lines() { line == cue.line or (old self).cue_lines().has(line) }
+
   @push(cue)
   @cues.push((cue, @all.size - 1))
 }
 
 // Takes the cue at this position again. Without a mirror, all of its rounds share one turn.
 pub fn Turns.repeat(edit self, position: Size) {
+  claim if fails mistake { mistake.line == @cue_lines()[position] }
+  claim if succeeds { @order.size == old @order.size + 1 }
+  claim @cue_lines() == (old self).cue_lines()
+
   (cue, first_round) = @cues[position]
   if cue.routine.mirrors > 0 { @push(cue) } else { @order.push(first_round) }
 }
