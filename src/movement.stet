@@ -24,14 +24,33 @@ pub fn Movement.feet_asked(self) -> Int {
   }
 }
 
+// Which way it turns, and how much: to the left if it's positive.
+spec fn Movement.leaning(self) -> Int {
+  match self {
+    :draw(:roll(degrees, _), _) | :kick(degrees) => degrees
+    :draw(:coil(side), _) => side.sign
+    else => 0
+  }
+}
+
 // The same movement with left and right swapped. Letters aren't, so that words still read properly.
 pub fn Movement.mirrored(self) -> Movement {
+  claim result.leaning() == -@leaning()
+  claim if @leaning() == 0 { result == self }
+
+  // A mirror image takes no more or less blanket.
+  claim result.feet_asked() == @feet_asked()
+
   match self {
     :draw(:roll(degrees, over), feet) => :draw(:roll(-degrees, over), feet)
     :draw(:coil(side), feet) => :draw(:coil(side.other()), feet)
     :kick(degrees) => :kick(-degrees)
     :draw(:tuck | :letter(_), _) | :write(_, _) | :snore => self
   }
+}
+
+pub proof fn mirroring_twice_swaps_back(movement: Movement) {
+  claim movement.mirrored().mirrored() == movement
 }
 
 type Verb = roll | coil | tuck | kick | mutter | snore | mirror

@@ -3,7 +3,7 @@
 import ./flourish { Side }
 import ./movement { Movement, max_movements, too_many_movements }
 import ./ringmaster { Mistake }
-import ./routine { Routine }
+import ./routine { Routine, only_mirrors_reflect }
 
 // A turn as the script has it. `line` is the number of the line that it's written on.
 pub data Cue { line: Int, side: Side, routine: Routine }
@@ -20,6 +20,11 @@ pub type Turns {
 }
   claim every position in @order { position < @all.size }
   claim every (_, first_round) in @cues { first_round < @all.size }
+  claim every (cue, first_round) in @cues {
+    if cue.routine.mirrors == 0 {
+      @all.get(first_round) is some(turn) and is_true_turn(turn, cue, [])
+    }
+  }
 
 pub fn Turns.new() -> Turns { Turns { all: [], order: [], cues: [] } }
 
@@ -28,12 +33,47 @@ pub fn Turns.cue_count(self) -> Size { @cues.size }
 
 pub spec fn Turns.cue_lines(self) -> [Int] { @cues.map(((cue, _)) => cue.line) }
 
+// The turns that have been taken, in order.
+pub spec fn Turns.taken(self) -> [Turn] { @order.map(position => @all[position]) }
+
+// What a mirror stands for after the `earlier` turns, if the other sleeper took any of them.
+spec fn reflection_for(side: Side, earlier: [Turn]) -> [Movement]? {
+  latest = try earlier.last_where(turn => turn.side != side)
+  latest.movements.map(movement => movement.mirrored())
+}
+
+// Whether a cue comes to this turn, when it's taken after the `earlier` ones.
+spec fn is_true_turn(turn: Turn, cue: Cue, earlier: [Turn]) -> Bool {
+  turn.line == cue.line
+    and turn.side == cue.side
+    and turn.movements == cue.routine.spelled(reflection_for(cue.side, earlier) else [])
+}
+
+// Whether `after` is `before` and then the turn that this cue comes to.
+spec fn has_taken(after: [Turn], before: [Turn], cue: Cue) -> Bool {
+  after.last() is some(turn) and after == before + [turn] and is_true_turn(turn, cue, before)
+}
+
+spec fn is_refused(cue: Cue, earlier: [Turn]) -> Bool {
+  cue.routine.mirrors > 0 and match reflection_for(cue.side, earlier) {
+    some(reflection) => cue.routine.size + cue.routine.mirrors * (reflection.size - 1) > 10_000
+    none => true
+  }
+}
+
 fn Turns.latest(self, side: Side) -> read Turn? {
   @all[try @order.last_where(position => @all[position].side == side)]
 }
 
 // What a cue comes to if it's taken next.
 fn Turns.write_out(self, cue: Cue) -> Turn {
+  claim if is_refused(cue, @taken()) {
+    fails
+  } else {
+    succeeds and is_true_turn(result, cue, @taken())
+  }
+
+  proof only_mirrors_reflect(cue.routine, reflection_for(cue.side, @taken()) else [])
   var reflection = List<Movement>()
   if cue.routine.mirrors > 0 {
     copied = @latest(cue.side.other())
@@ -48,6 +88,8 @@ fn Turns.write_out(self, cue: Cue) -> Turn {
 }
 
 fn Turns.push(edit self, cue: Cue) {
+  claim if succeeds { has_taken(@taken(), (old self).taken(), cue) }
+
   turn = @write_out(cue)
   @order.push(@all.size)
   @all.push(turn)
@@ -55,20 +97,27 @@ fn Turns.push(edit self, cue: Cue) {
 
 // Takes a turn for the first time.
 pub fn Turns.add(edit self, cue: Cue) {
+  claim fails == is_refused(cue, (old self).taken())
+  claim if succeeds { has_taken(@taken(), (old self).taken(), cue) }
   claim if fails mistake { mistake.line == cue.line }
   claim if succeeds { @order.size == old @order.size + 1 }
   claim every line in @cue_lines() { line == cue.line or (old self).cue_lines().has(line) }
 
+  proof only_mirrors_reflect(cue.routine, reflection_for(cue.side, @taken()) else [])
   @push(cue)
   @cues.push((cue, @all.size - 1))
 }
 
 // Takes the cue at this position again. Without a mirror, all of its rounds share one turn.
 pub fn Turns.repeat(edit self, position: Size) {
+  spec cue_again = (old @cues)[position].0
+  claim fails == is_refused(cue_again, (old self).taken())
+  claim if succeeds { has_taken(@taken(), (old self).taken(), cue_again) }
   claim if fails mistake { mistake.line == @cue_lines()[position] }
   claim if succeeds { @order.size == old @order.size + 1 }
   claim @cue_lines() == (old self).cue_lines()
 
   (cue, first_round) = @cues[position]
+  proof only_mirrors_reflect(cue.routine, reflection_for(cue.side, @taken()) else [])
   if cue.routine.mirrors > 0 { @push(cue) } else { @order.push(first_round) }
 }
