@@ -71,11 +71,7 @@ fn Routine.add_to(self, edit movements: List<Movement>, reflection: [Movement]) 
   match @body {
     :plain(own) => movements.extend(own)
     :mirror => movements.extend(reflection)
-    :series(steps) => for at, step in steps {
-      invariant movements
-        == old movements
-          + steps[..at].flat_map(each => repeated(each.routine.spelled(reflection), each.times))
-
+    :series(steps) => for step in steps {
       spec before = movements
       for round in 0..step.times {
         invariant movements == before + repeated(step.routine.spelled(reflection), round)

@@ -86,7 +86,6 @@ fn Reader.end_repeat(edit self, line: Line) {
   @schedule.close(line)
   for at, cue in @schedule.order[taken..] {
     invariant @turns.order.size == old @turns.order.size + at
-    invariant @turns.cue_lines() == (old @turns).cue_lines()
 
     @turns.repeat(cue)
   }

@@ -20,6 +20,8 @@ pub type Turns {
 }
   claim every position in @order { position < @all.size }
   claim every (_, first_round) in @cues { first_round < @all.size }
+
+  // A cue without a mirror comes to the same turn in every round.
   claim every (cue, first_round) in @cues {
     if cue.routine.mirrors == 0 {
       @all.get(first_round) is some(turn) and is_true_turn(turn, cue, [])
@@ -54,6 +56,7 @@ spec fn has_taken(after: [Turn], before: [Turn], cue: Cue) -> Bool {
   after.last() is some(turn) and after == before + [turn] and is_true_turn(turn, cue, before)
 }
 
+// Whether a cue has nothing to mirror, or would be too long with what it mirrors.
 spec fn is_refused(cue: Cue, earlier: [Turn]) -> Bool {
   cue.routine.mirrors > 0 and match reflection_for(cue.side, earlier) {
     some(reflection) => cue.routine.size + cue.routine.mirrors * (reflection.size - 1) > 10_000
@@ -103,7 +106,6 @@ pub fn Turns.add(edit self, cue: Cue) {
   claim if succeeds { @order.size == old @order.size + 1 }
   claim every line in @cue_lines() { line == cue.line or (old self).cue_lines().has(line) }
 
-  proof only_mirrors_reflect(cue.routine, reflection_for(cue.side, @taken()) else [])
   @push(cue)
   @cues.push((cue, @all.size - 1))
 }
