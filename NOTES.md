@@ -30,7 +30,7 @@
 - `sleepers`, `blanket` and `pace` come before the first turn. The last `pace` wins, but a second title, pair of sleepers or blanket is a mistake.
 - Capitals make no difference to a name or a word, except that the Turkish ı and İ have to be written the same way each time. A sleeper's name may have several words, but not "and".
 - Every `mirror` in a turn copies the same turn, so `mirror 2 times` doesn't swap back. A turn of nothing but snores is still the latest turn.
-- A `mirror` with nothing to copy, or one that makes a turn too long in any round of a repeat, is blamed on the turn's line, even if the word is in a habit. A round that morning cuts off isn't checked. Until a habit is used, each `mirror` in it counts as one movement.
+- A `mirror` with nothing to copy, or one that makes a turn too long in any round of a repeat, is blamed on the turn's line, even if the word is in a habit. Later rounds are checked when the repeat's `end` is read, and a turn that morning cuts off isn't checked. Until a habit is used, each `mirror` in it counts as one movement.
 - Only the first mistake is announced, and nothing is written. An unclosed or overlong repeat is blamed on its first line, but if morning comes in its first round, the blame falls on the turn that's too late.
 - A poster or a diary is never saved over its script, or over an exact copy, even if the script came through a pipe.
 - `--at` counts the turns that begin at or before its time, each of them whole. 6.00 a.m. is dawn, and any earlier time has a moon. Its hour may begin with a zero, as in `01:30 am`, but can't have three digits. A wrong time is refused before the script is read.

@@ -83,6 +83,10 @@ The latest turn is the one most recently taken, so in a repeat it may differ fro
 **Proved,** for every script:
 - Reading it comes to an end, and so does making its poster or diary. A mistake is blamed on a line that the script has, and every turn that's taken begins before six.
 
+**Proved,** for every turn, in any round of a repeat:
+- Each `mirror` is written out as the mirror images of all the movements in the other sleeper's latest turn, in order, and the turn keeps its own line and sleeper. A turn with a `mirror` is refused if the other hasn't yet taken one.
+- A movement's mirror image turns as far the other way, and asks for the same feet. One that doesn't turn is left as it is, and mirroring twice gives back the original.
+
 **Proved,** for every night that's performed, as far as any time:
 - The slack and the two drawings always add up to the blanket's length.
 - A movement uses the slack first, and gets all that it asks for or else the whole blanket. It robs nobody while the slack is enough, and takes only from the newest end of the other's drawing.
@@ -99,6 +103,7 @@ The latest turn is the one most recently taken, so in a repeat it may differ fro
 
 **Only tested:**
 - What a script's words mean, which line is the one at fault, and that a damaged script ends in a poster or an announcement. Habits are compared with a model that writes each one out, and repeats with one that steps through the night.
+- That a night with `mirror` has the poster and the diary of that night written out by hand. Generated nights' turns and diaries are compared with a model that copies out the words, and so are one night's posters. Counting a turn's movements against the 10,000 has examples.
 - The shapes and the turning, and that each link is a quarter of a foot.
 - Reading the time after `--at`, which is tried for every minute of the day in 20 spellings.
 - That the record reaches the small print and the diary, with the right times, names and goods, and that the diary has each turn's line and the feet that it asked for. Generated nights without letters are compared with a model that moves a foot at a time, and letters have examples.
