@@ -83,23 +83,27 @@ The latest turn is the one most recently taken, so in a repeat it may differ fro
 **Proved,** for every script:
 - Reading it comes to an end, and so does making its poster or diary. A mistake is blamed on a line that the script has, and every turn that's taken begins before six.
 
-**Proved,** for every turn, in any round of a repeat:
-- Each `mirror` is written out as the mirror images of all the movements in the other sleeper's latest turn, in order, and the turn keeps its own line and sleeper. A turn with a `mirror` is refused if the other hasn't yet taken one.
-- A movement's mirror image turns as far the other way, and asks for the same feet. One that doesn't turn is left as it is, and mirroring twice gives back the original.
+**Proved,** for every turn that's taken:
+- Each `mirror` stands for the mirror images of all the movements in the other sleeper's latest turn, in order. It's refused if the other hasn't yet taken a turn.
+- A mirror image swaps left and right, and asks for the same feet and degrees. A movement that doesn't turn is left as it is, and mirroring twice gives back the original.
 
-**Proved,** for every night that's performed, as far as any time:
+**Proved,** for every night, at dawn or any earlier time:
 - The slack and the two drawings always add up to the blanket's length.
 - A movement uses the slack first, and gets all that it asks for or else the whole blanket. It robs nobody while the slack is enough, and takes only from the newest end of the other's drawing.
 - What a movement gains goes into one new flourish of the shape asked for, which sets off the way that the sleeper faced. Their earlier flourishes are left alone.
 - Just the turns that begin at or before that time count. The blanket is what all their movements come to, in order, and is the same one that the script would leave at dawn if its turns stopped there.
-- The night's record has one entry for each of those turns, in order, with its minute, the feet that its sleeper gained and the shares after it. Those shares add up to the blanket's length.
-- The entry that's chosen as a sleeper's finest hour is the earliest in which their share was greatest. There's none just when they hold nothing in every entry.
-- The night's record has one theft for each turn in which the other sleeper lost something, in order, and no others. Each has that turn's minute and sleeper, the feet that were lost, and just the flourishes that were lost or shortened. What a sleeper is said to have stolen, less what was stolen from them, is never more than they hold.
-- The blanket is laid out as one chain with four links for each foot. It runs through the left drawing from its newest flourish, then the slack, and then the right drawing from its oldest. Only coils are joined into one.
+- Each of those turns is recorded, in order, with its time, the feet that its sleeper gained and the shares after it.
+- A sleeper's finest hour is the earliest turn after which their share was greatest. Only a sleeper who never held any has none.
+- One theft is recorded for each turn in which the other sleeper lost something, in order, and for no other turn. It has the right time, thief and feet, and lists just the flourishes that were lost or shortened. What a sleeper is said to have stolen, less what was stolen from them, is never more than they hold.
+- The blanket is laid out as one chain with four links for each foot. It runs through the left drawing from its newest flourish, then the slack, and then the right drawing from its oldest. No flourishes are merged but coils.
 - The fair draw is chosen for the bill just when the shares are equal and not nothing, and the icicle just when one sleeper alone has nothing. The statues, the shiver and the martyr follow their rules in NOTES.md too.
-- The speciality that's chosen for a drawing is one that took at least as many feet as any other, and the pose that's chosen for a sleeper is cold just when they have less than the other.
+- The warmer sleeper's title is chosen by what took most of their blanket: coils, tucks, letters or rolls. A sleeper is given a cold pose just when they have less than the other.
 
-**Where the proofs stop.** They begin with the turns as they've been read, and end before anything is written as SVG or as a diary. They don't say how far a roll turns its sleeper, which way a robbed sleeper faces, or which way each link of a shape points. Nor do they rule out a panic, or limit time and memory.
+**Where the proofs stop.** They begin with the turns as they've been read, and end before anything is written as SVG or as a diary. They don't say:
+- that a repeat takes the right turns in each round
+- how far a roll really bends or turns its sleeper, whether it's mirrored or not
+- which way a robbed sleeper faces, or which way each link of a shape points
+- that the command never panics, or how much time and memory it takes
 
 **Only tested:**
 - What a script's words mean, which line is the one at fault, and that a damaged script ends in a poster or an announcement. Habits are compared with a model that writes each one out, and repeats with one that steps through the night.
