@@ -30,3 +30,32 @@ One small bug, and none in `mirror` itself.
 Two slips, planted in a scratch copy, passed `stet prove`, though README.md seemed to rule them out. The tests caught each of them.
 - Every later round of a repeat took the script's first turn in place of its own turns.
 - A mirrored roll spread its degrees over a different length, and so didn't turn as far.
+
+## 2027-01-06, at 839d9ac, a second look
+
+This one looked at the picture, where the last looked mostly at the numbers. One small bug, and no wrong share, theft or bill.
+
+### Bug: a rosette can put the sleepers on each other's sides of the bed
+
+    sleepers Mabel and Arthur
+    blanket 240
+    habit petal: tuck 40, kick left 60
+    Mabel: petal 6 times
+
+- **The right answer** has Mabel, in her cocoon, on the left, and Arthur the icicle on the right. README.md says that the names are "left and right", that a tuck goes "out and back", and that a kick turns "on the spot". So neither has gone anywhere, and in the SVG both ends of the blanket are at the same point.
+- **The program** draws the icicle on the left and the cocoon on the right, just as it does if the turn is Arthur's. The sleepers have no labels, so the picture suggests that Mabel froze, while the bill rightly says that Arthur did.
+- With a blanket that just fits, these six petals swap the sleepers at every size from 20 to 100 feet. Four petals with `kick left 90` swap them at 40 and 43 feet, but not at 41 or 42. It also happens with 3, 5 and 8 petals, and to the right sleeper's rosettes.
+
+### For the owner to decide
+- **`-o` replaces another script without warning.** In a folder with just heart.night and icicle.night, `tmp/main -o *.night` exits with 0 and leaves the icicle's poster in heart.night. NOTES.md allows that. It's another reason to ask the last review's question about `-o`.
+- **A robbed coil can grow.** On 110 feet of blanket, `B: coil left 100, roll 10` makes a spiral 16 feet high. After `A: roll 15` it has lost 5 feet, and is 20 feet high, since it has opened to hold its sleeper. That looks deliberate, but NOTES.md says that a robbed coil "is pulled tighter".
+- **One spiral is reported as several coils.** On 300 feet, `B: coil left 100 3 times` draws one spiral, and `A: roll 250` is said to take "2 coils and part of a coil".
+- **More thefts make the poster smaller in a browser.** Chromium fits all of it into the window, with no scrolling. At `pace 1`, with a theft in nearly every turn, the poster is about 160 pixels wide in a window of 1280 by 900, and its small print can't be read.
+
+### What was tried
+- The direction of every link that the sleepers drew in 1,500 generated nights of bent rolls, kicks and thefts, against a model that moves a foot at a time. The worst was 2.2 degrees out. The model keeps fractions of a degree after a theft, and the program doesn't.
+- 500 mirrored drawings of rolls, coils and tucks, with and without slack. Their outlines were symmetrical to a tenth of a foot.
+- Tucks and coils at sizes from 1 to 100,000 feet. Each tuck closed, and each coil ended near its centre without crossing itself. All 26 letters have the same shape from either side.
+- 150 posters with frames and names of up to 100 wide, Cyrillic, Hebrew, Arabic or emoji characters, measured in Chromium. No line of type met another or crossed the border. Another 21 were checked by eye, among them overlapping spirals and a straight roll of 100,000 feet.
+- The example nights cut short at every byte, each of which gave a diary or an announcement. A script given twice, and one in UTF-16. Numbers such as `1,000` and `5.5`, habits called `3`, `times` and `until`, `#` in titles and names, and no-break spaces.
+- Named and slow pipes, dangling and looping links, file names that aren't UTF-8, closed streams, and a save that failed partway, which left the old file whole.
