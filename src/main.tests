@@ -1,4 +1,4 @@
-import server/scenarios { CommandResult, read_file, run_command }
+import server/scenarios { CommandResult, read_file, run_command, write_file }
 
 const good = "sleepers Ann and Bob\nblanket 20\nBob: tuck 9\nAnn: coil left 20\n"
 const bad = "sleepers Ann and Bob\nblanket 20\nCat: roll 3\n"
@@ -375,5 +375,19 @@ test "a mirror with nothing to copy is announced, and so is a habit called mirro
       expect refused.stderr.contains("on line {line}.")
       expect run_command("--diary --at 10pm", input) == refused
     }
+  })
+}
+
+test "-o doesn't replace another script, or one that a pipe has cut short" with scenarios {
+  with_tool(() => {
+    write_file("first.night", tug)
+    write_file("second.night", good)
+    stderr =
+      "blanket: -o won't write 'first.night', since a name that ends in .night is a script's\n"
+    refused = CommandResult { exit_code: 2, stderr }
+    expect run_command("-o first.night second.night") == refused
+    expect run_command("-o first.night", input: tug.trim_suffix("Bob: roll 50\n")) == refused
+    expect read_file("first.night") == tug
+    expect run_command("first.night --diary") == run_command("--diary", input: tug)
   })
 }
