@@ -25,6 +25,15 @@ Options is cli.Cli {
 
 type Form = diary | poster(has_frames: Bool)
 
+// If -o has a script's name, no file is read or written.
+claim never uses files except [run]
+
+claim before run(_, _, _, _) {
+  any cli.read<Options>(_, _, _, _, _) returned options {
+    if options.out is some(out) { not out.text().lower_ascii().ends_with(".night") }
+  }
+}
+
 // A script that comes through a pipe has no name, so it's known by what it says.
 fn holds_script(path: Path, source: [u8]) -> Bool {
   stat = io.stat(path) else return false
@@ -32,6 +41,10 @@ fn holds_script(path: Path, source: [u8]) -> Bool {
 }
 
 fn run(night: Path?, out: Path?, minute: Minute, form: Form) -> u8 {
+  // A command that's refused writes nothing.
+  claim never uses files except [files.read, io.save_or_print]
+  claim if succeeds and result != 0 { io.save_or_print never called }
+
   source = io.reader_or_stdin(night).read_all()
   parsed = script.parse(source) catch mistake {
     io.print_error(ringmaster.announce(mistake, source))

@@ -391,3 +391,58 @@ test "-o doesn't replace another script, or one that a pipe has cut short" with 
     expect run_command("first.night --diary") == run_command("--diary", input: tug)
   })
 }
+
+table Stem | text: Str {
+  bare     | ""
+  plain    | "Draft"
+  dotted   | "./dawn.svg"
+  accented | "Zoë at sea"
+}
+
+table Asking | arguments: Str {
+  piped      | ""
+  named      | "good --finest"
+  diary      | "good --diary --at 11pm"
+  mistaken   | "bad --diary"
+  missing    | "nowhere"
+}
+
+test "a name that ends in .night is never written, whatever else is asked" (
+  stem: Stem,
+  capitals: [Bool; 5],
+  exists: Bool,
+  asking: Asking,
+) with scenarios {
+  var name = "{stem.text}."
+  for at, is_capital in capitals {
+    name.push(if is_capital { "NIGHT"[at] } else { "night"[at] })
+  }
+
+  with_tool(() => {
+    if exists { write_file(name.trim_prefix("./"), tug) }
+    before = read_file(name.trim_prefix("./"))
+    refused = run_command("{asking.arguments} -o '{name}'", input: good)
+    expect refused.exit_code == 2 and refused.stdout == "" and refused.stderr.contains(name)
+    expect read_file(name.trim_prefix("./")) == before
+  })
+}
+
+test "a script's name is refused before a mistake in the script is" with scenarios {
+  with_tool(() => {
+    input = "sleepers Ann and Bob\nblanket 100\nAnn: juggle 3\n"
+    refused = run_command("--diary -o Draft.NIGHT", input)
+    expect refused.exit_code == 2
+      and refused.stdout == ""
+      and refused.stderr.contains("Draft.NIGHT")
+  })
+}
+
+test "a file by any other name is replaced" with scenarios {
+  with_tool(() => {
+    for name in ["first.night.svg", "goodnight", "first.nights"] {
+      write_file(name, "an older poster\n")
+      expect run_command("-o {name}", input: good) == CommandResult {}
+      expect read_file(name) == run_command("good").stdout
+    }
+  })
+}
