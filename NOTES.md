@@ -12,6 +12,7 @@
 6. Every script ends in a poster or a diary, or in an announcement that names the line at fault. The whole script is checked, whatever time is shown.
 7. Looking never changes the night. Any moment shows just what the script would leave if its turns stopped there, and the diary, the frames and the poster agree.
 8. A night with `mirror` gives the same poster and diary as that night with the movements written out by hand.
+9. A refused command leaves every file as it was.
 
 ## Other rules that a user would notice
 - Turns needn't alternate. One sleeper may take several in a row.
@@ -32,7 +33,7 @@
 - Every `mirror` in a turn copies the same turn, so `mirror 2 times` doesn't swap back. A turn of nothing but snores is still the latest turn.
 - A `mirror` with nothing to copy, or one that makes a turn too long in any round of a repeat, is blamed on the turn's line, even if the word is in a habit. Later rounds are checked when the repeat's `end` is read, and a turn that morning cuts off isn't checked. Until a habit is used, each `mirror` in it counts as one movement.
 - Only the first mistake is announced, and nothing is written. An unclosed or overlong repeat is blamed on its first line, but if morning comes in its first round, the blame falls on the turn that's too late.
-- A poster or a diary is never saved over its script, or over an exact copy, even if the script came through a pipe.
+- `-o` goes by the name as it's written, so a link with another name can still lead to a `.night` file and replace it. A `.night` name is refused before a wrong `--at` is.
 - `--at` counts the turns that begin at or before its time, each of them whole. 6.00 a.m. is dawn, and any earlier time has a moon. Its hour may begin with a zero, as in `01:30 am`, but can't have three digits. A wrong time is refused before the script is read.
 - A sleeper's finest hour is the earliest of the turns that count after which their share was greatest. One who never held any has none.
 - In the diary, a turn in a repeat has its own line's number each time, and a turn that uses a habit has the turn's and not the habit's. What it got includes what it stole, and what it asked for includes what a `mirror` copied. A line's number has no commas.

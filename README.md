@@ -7,6 +7,8 @@ A drawing language with two sleepers for pens and one blanket for ink. You write
 
 Open the poster in a browser. With no script named, the command reads standard input, and with no `-o` it prints. A mistake in the script gets an announcement and exit code 1. A wrong option or trouble with a file gets 2.
 
+`-o` refuses any name that ends in `.night`, in capitals or not, even if there's no such file. It also refuses the script that's being read, or an exact copy of it, under any name. **Any other file is replaced without warning,** even a script, so give your scripts names that end in `.night`.
+
 | Night | What happens |
 |-|-|
 | [icicle](nights/icicle.night) | Mabel ends in a 900-foot spiral, and Arthur as THE HUMAN ICICLE. |
@@ -80,6 +82,10 @@ The latest turn is the one most recently taken, so in a repeat it may differ fro
 
 ## How sure we are
 
+**Proved,** for every command:
+- If the name after `-o` ends in `.night`, no file is read or written.
+- A command that's refused saves nothing. That a save which fails leaves the old file whole is up to Stet's library.
+
 **Proved,** for every script:
 - Reading it comes to an end, and so does making its poster or diary. A mistake is blamed on a line that the script has, and every turn that's taken begins before six.
 
@@ -99,7 +105,7 @@ The latest turn is the one most recently taken, so in a repeat it may differ fro
 - The fair draw is chosen for the bill just when the shares are equal and not nothing, and the icicle just when one sleeper alone has nothing. The statues, the shiver and the martyr follow their rules in NOTES.md too.
 - The warmer sleeper's title is chosen by what took most of their blanket: coils, tucks, letters or rolls. A sleeper is given a cold pose just when they have less than the other.
 
-**Where the proofs stop.** They begin with the turns as they've been read, and end before anything is written as SVG or as a diary. They don't say:
+**Where the proofs stop.** Those about the night begin with the turns as they've been read, and end before anything is written as SVG or as a diary. They don't say:
 - that a repeat takes the right turns in each round
 - how far a roll really bends or turns its sleeper, whether it's mirrored or not
 - which way a robbed sleeper faces, or which way each link of a shape points
@@ -115,7 +121,7 @@ The latest turn is the one most recently taken, so in a repeat it may differ fro
 - That the examples' posters without options stay the same, byte for byte.
 - That the bill prints each name with its own title, and that each sleeper is drawn at their own end, with the whole blanket in view.
 - That no line of type meets another or crosses the border, by the widths of Times for ASCII and a few other characters. A viewer that uses a wider font may differ.
-- That a poster or a diary isn't saved over its script, which test/own_script.py tries for a poster through links and pipes.
+- That a poster or a diary isn't saved over its script, which test/own_script.py tries for a poster through links and pipes. That a refusal has the right exit code and message.
 - That the SVG's blanket, and each frame's, is in one piece of the right length, which test/posters.py measures.
 - Time and memory. test/long_scripts.py runs scripts of up to about 1 MB, built to be costly. The fullest night takes about a second and 330 MB, or two seconds and 430 MB with `--finest`. Beyond that, memory grows with the script, by about 60 times its size in the worst case that we measured. A poster can reach about 40 MB, and three times that with its frames. Chromium took a minute and a half to show one of 108 MB.
 

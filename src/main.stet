@@ -70,8 +70,17 @@ fn refuse_time(time: Str) -> u8 {
   io.report(2, "blanket: {system.unquoted_line(complaint)}")
 }
 
+fn refuse_script_name(name: Str) -> u8 {
+  complaint = "-o won't write '{name}', since a name that ends in .night is a script's"
+  io.report(2, "blanket: {system.unquoted_line(complaint)}")
+}
+
 fn main() -> u8 {
   options = cli.read<Options>("blanket") catch e { return cli.report(e) }
+  if options.out?.text() is some(name) and name.lower_ascii().ends_with(".night") {
+    return refuse_script_name(name)
+  }
+
   var minute = dawn
   if options.at?.text() is some(time) { minute = read_time(time) else return refuse_time(time) }
   form: Form = if options.diary { :diary } else { :poster(has_frames: options.finest) }
