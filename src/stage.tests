@@ -1,5 +1,7 @@
 import ./flourish { Angle, Shape }
+import ./night
 import ./page { found }
+import ./script
 
 expect Camera.showing([vec2(0.0, 0.0), vec2(75.6, 4.0)])
   == Camera { scale: 10.0, focus: vec2(37.8, 2.0) }
@@ -112,4 +114,31 @@ test "the colder sleeper is at the colder end, and the whole blanket is in view"
     from_middle = (point + picture.shift).scale(picture.zoom).abs()
     expect from_middle.x < 390.0 and from_middle.y < 275.0
   }
+}
+
+fn picture_of(feet: Int, turns: Str) -> Picture {
+  parsed = script.parse("sleepers Mabel and Arthur\nblanket {feet}\n{turns}")
+  read_picture(night.perform(parsed).blanket)
+}
+
+// The figures' labels, from the left of the picture to its right.
+fn Picture.line_up(self) -> List<Text> {
+  @figures.sorted_by(figure => figure.at.x).map(figure => copy figure.label)
+}
+
+const wound = "snug sleeper, with a cocoon"
+const covered = "snug sleeper, with a quilt"
+const frozen = "cold sleeper, with a corner"
+
+test "a rosette leaves each sleeper on their own side" {
+  (petals, feet) = (each(6, 3, 4, 5, 8), each(40, 41))
+  rosette = "habit petal: tuck {feet}, kick left {360 / petals}\nMabel: petal {petals} times"
+  expect picture_of(petals * feet, rosette).line_up() == [wound, frozen]
+  expect picture_of(petals * feet, rosette.replace("Mabel", "Arthur")).line_up() == [frozen, wound]
+}
+
+test "one tuck leaves each sleeper on their own side, whichever way it points" {
+  turn = "kick left {30 * each(0..12)}, tuck 40"
+  expect picture_of(40, "Mabel: {turn}").line_up() == [covered, frozen]
+  expect picture_of(40, "Arthur: {turn}").line_up() == [frozen, covered]
 }
