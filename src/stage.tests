@@ -142,3 +142,79 @@ test "one tuck leaves each sleeper on their own side, whichever way it points" {
   expect picture_of(40, "Mabel: {turn}").line_up() == [covered, frozen]
   expect picture_of(40, "Arthur: {turn}").line_up() == [frozen, covered]
 }
+
+// The first sleeper named is drawn first.
+fn Picture.has_first_on_left(self) -> Bool { @figures[0].at.x < @figures[1].at.x }
+
+// Small tucks are the ones that close worst, and little or no slack leaves the ends closest.
+type Small = Int where 1 <= it <= 8
+type Count = Int where 1 <= it <= 60
+type Spare = Int where -3 <= it <= 3
+type Fidgets = List<(Side, Angle, Small, Count)> where it.size <= 4
+
+test "after nothing but tucks and kicks, the first sleeper lies on the left" (
+  fidgets: Fidgets,
+  spare: Spare,
+) {
+  var blanket = Blanket(max(fidgets.sum(((_, _, feet, count)) => feet * count) + spare, 1))
+  for (side, degrees, feet, count) in fidgets {
+    blanket.kick(side, degrees)
+    for _ in 0..count { blanket.draw(side, :tuck, feet) }
+  }
+
+  picture = read_picture(blanket)
+  expect picture.has_first_on_left() and picture.shows("", "")
+  expect picture.line_up()[0].starts_with("cold") == (blanket.left.feet() < blanket.right.feet())
+}
+
+test "small tucks don't carry one sleeper past the other, even across the slack" {
+  turn = "{each("Mabel", "Arthur")}: kick left {45 * each(0..8)}, snore, tuck 2 400 times"
+  picture = picture_of(800 + each(0, 3), turn)
+  expect picture.has_first_on_left() and picture.shows("", "")
+}
+
+// Ways to end up where one began, with N for any number of feet.
+table Outing | words: Str {
+  circle     | "roll N left 360"
+  eight      | "roll N left 360, roll N right 360"
+  and_back   | "roll N, kick left 180, roll N"
+  triangle   | "roll N, kick right 120, roll N, kick right 120, roll N"
+  flower     | "roll N, tuck N, kick left 180, roll N"
+}
+
+test "however the ends come back to one spot, the first sleeper lies on the left" (
+  outings: [(Side, u8, Outing, Count); 2],
+) {
+  var turns = "", length = 0
+  for (side, degrees, outing, feet) in outings {
+    name = if side == :left { "Mabel" } else { "Arthur" }
+    turns.add("{name}: kick left {degrees}, {outing.words.replace("N", "{feet}")}\n")
+    length += outing.words.count("N") * feet
+    picture = picture_of(length, turns)
+    expect picture.has_first_on_left() and picture.shows("", "")
+  }
+}
+
+test "ends that meet away from home, or as nearly as whole feet allow, are at one spot" {
+  (feet, turns) = each(
+    (80, "Mabel: kick right 45, roll 20, kick right 90, roll 20\nArthur: mirror"),
+    (257, "Mabel: kick left 90, roll 157 left 180, kick left 90, roll 100"),
+    (257, "Mabel: kick right 90, roll 157 left 180, kick left 90, roll 100"),
+  )
+  expect picture_of(feet, turns).has_first_on_left()
+}
+
+test "sleepers who have rolled past each other stay at their own ends" (
+  side: Side,
+  feet: Some,
+  degrees: Angle,
+  petal: Some?,
+) {
+  var blanket = Blanket(feet + (petal else 0))
+  blanket.kick(side, 180)
+  blanket.draw(side, :roll(0, feet), feet)
+  blanket.kick(side, degrees)
+  if petal is some(tucked) { blanket.draw(side, :tuck, tucked) }
+  picture = read_picture(blanket)
+  expect not picture.has_first_on_left() and picture.figures[0].holds(picture.blanket[0])
+}
