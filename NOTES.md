@@ -2,6 +2,8 @@
 
 ## Open questions about the spec
 - **Do the movements that a `mirror` copies count towards the 10,000 in a turn?** We count them, since that night written out by hand would be refused. Otherwise two sleepers who each `mirror 2 times` would double their turns all night.
+- **Should tucks be drawn so that they close exactly?** `kick left 90, tuck 2 400 times` creeps 16 feet, which can carry one end past the other. Closing them would change every poster with a tuck, so we leave the blanket as it is, and let the sleepers change ends.
+- **Who lies on the left when one end is directly above the other,** as after `kick right 90, roll 10` with no slack? They're neither at one spot nor past each other, so each stays at their own end, and either may be on the left.
 
 ## Rules that must always hold
 1. The blanket always keeps its length: the slack and the two drawings add up to it, and so does the blanket on the poster and in each frame, at every moment shown.
@@ -13,6 +15,7 @@
 7. Looking never changes the night. Any moment shows just what the script would leave if its turns stopped there, and the diary, the frames and the poster agree.
 8. A night with `mirror` gives the same poster and diary as that night with the movements written out by hand.
 9. A refused command leaves every file as it was.
+10. After nothing but tucks, kicks and snores, the first sleeper named lies to the left of the second.
 
 ## Other rules that a user would notice
 - Turns needn't alternate. One sleeper may take several in a row.
@@ -21,6 +24,8 @@
 - The first round of `until morning` must fit, so that no written turn is silently left out. An `until morning` around 20 turns, even from a `repeat`, is refused when the night has room for 16.
 - The limits are 100,000 feet of blanket, 10,000 movements in a turn and 100 characters in a sleeper's name. A script may be any length. So may a title, though one of some hundreds of characters is too small to read.
 - A sleeper lies on top of the drawing at their own end, and may hide a small flourish altogether.
+- When both ends are at the same spot, to within an eighth of a foot, the first sleeper named lies on the left, on the stage and in frames. Sleepers who have rolled past each other stay at their own ends.
+- A tuck is drawn ending up to half an inch from its start, so many of them make an end creep. That doesn't count as going anywhere. If creep alone crosses two level ends by more than half the blanket's width, the first sleeper named takes whichever end is on the left.
 - A robbed roll or letter stops short, and a robbed tuck or coil is pulled tighter. A sleeper who loses a whole flourish faces as they did when they began it.
 - Only kicks and bent rolls change the way that a sleeper faces.
 - A sleeper who faces left writes from the last letter to the first, so that it reads properly. They lose the first letters first.

@@ -119,7 +119,8 @@ The latest turn is the one most recently taken, so in a repeat it may differ fro
 - That the record reaches the small print and the diary, with the right times, names and goods, and that the diary has each turn's line and the feet that it asked for. Generated nights without letters are compared with a model that moves a foot at a time, and letters have examples.
 - That a poster at an earlier time is that of the script cut short, but for its sky and its time. That each frame has the right caption, shows what `--at` does, and covers nothing.
 - That the examples' posters without options stay the same, byte for byte.
-- That the bill prints each name with its own title, and that each sleeper is drawn at their own end, with the whole blanket in view.
+- That the bill prints each name with its own title, and that each sleeper is drawn at their own end, with the whole blanket in view. NOTES.md has the one exception, for long runs of small tucks.
+- That the first sleeper named lies on the left after nothing but tucks, kicks and snores, and whenever the two ends are at the same spot.
 - That no line of type meets another or crosses the border, by the widths of Times for ASCII and a few other characters. A viewer that uses a wider font may differ.
 - That a poster or a diary isn't saved over its script, which test/own_script.py tries for a poster through links and pipes. That a refusal has the right exit code and message.
 - That the SVG's blanket, and each frame's, is in one piece of the right length, which test/posters.py measures.

@@ -103,7 +103,8 @@ fn bedpost(x: Int) -> Html {
 data Place { at: Point, away: F64 }
 
 // A sleeper who is wound lies on their end, and any other just beyond it. If that would put one on
-// top of the other, they lie back to back. `unit` is the feet to one of the artiste's units.
+// top of the other, or swap two who are abreast, they lie back to back. `unit` is the feet to one
+// of the artiste's units.
 fn places(laid: Layout, unit: F64) -> List<Place> {
   reach = vec2(artiste.reach * unit, 0.0)
   natural = Side.all.map(side => {
@@ -113,11 +114,23 @@ fn places(laid: Layout, unit: F64) -> List<Place> {
   })
 
   gap = (natural[0].at - natural[1].at).abs()
-  if gap.x >= 2.0 * reach.x or gap.y >= artiste.height * unit { return natural }
-  away = if laid.left.at.x <= laid.right.at.x { 1.0 } else { -1.0 }
+  are_apart = gap.x >= 2.0 * reach.x or gap.y >= artiste.height * unit
+  are_swapped = laid.is_abreast() and natural[0].at.x >= natural[1].at.x
+  if are_apart and not are_swapped { natural } else { back_to_back(laid, reach) }
+}
+
+fn back_to_back(laid: Layout, reach: Point) -> List<Place> {
+  var left = laid.left.at, right = laid.right.at
+
+  // Where tucks have crept so far that the two would overlap or cross, each takes the nearer end.
+  if laid.is_abreast() and left.x - right.x > layout.blanket_width / 2.0 {
+    swap(edit left, edit right)
+  }
+
+  away = if laid.is_abreast() or left.x <= right.x { 1.0 } else { -1.0 }
   [
-    Place { at: laid.left.at - reach.scale(away), away: -away },
-    Place { at: laid.right.at + reach.scale(away), away },
+    Place { at: left - reach.scale(away), away: -away },
+    Place { at: right + reach.scale(away), away },
   ]
 }
 

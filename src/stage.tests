@@ -16,6 +16,11 @@ test "one is wound in the spiral, and the other lies under a corner" {
 
 type Some = Int where 1 <= it <= 200
 
+// Only then do the sleepers change ends.
+fn has_crept_past(laid: Layout) -> Bool {
+  laid.is_abreast() and laid.left.at.x - laid.right.at.x > 1.2
+}
+
 test "each sleeper holds their end, and neither hides the other" (
   length: Some,
   steps: List<(Side, Angle, Shape, Some)>,
@@ -28,9 +33,14 @@ test "each sleeper holds their end, and neither hides the other" (
 
   laid = layout.lay_out(blanket)
   [left, right] = places(laid, 0.1) else panic("there are two sleepers")
-  expect (left.at - laid.left.at).length() < 4.41 and (right.at - laid.right.at).length() < 4.41
+  first: Side = if has_crept_past(laid) { :right } else { :left }
+  (left_end, right_end) = (laid.end(first).at, laid.end(first.other()).at)
+  expect (left.at - left_end).length() < 4.41 and (right.at - right_end).length() < 4.41
+
+  // Two who are abreast keep their sides, and so lie closer by as much as their ends have crossed.
+  crossed = if laid.is_abreast() { max(left_end.x - right_end.x, 0.0) } else { 0.0 }
   gap = (left.at - right.at).abs()
-  expect gap.x > 8.79 or gap.y > 21.99
+  expect gap.x > 8.79 - crossed or gap.y > 21.99
 }
 
 fn read_pair(text: Str) -> Point {
@@ -104,7 +114,8 @@ test "the colder sleeper is at the colder end, and the whole blanket is in view"
     blanket.draw(side, shape, feet)
   }
 
-  lead = blanket.left.feet() - blanket.right.feet()
+  var lead = blanket.left.feet() - blanket.right.feet()
+  if has_crept_past(layout.lay_out(blanket)) { lead = -lead }
   picture = read_picture(blanket)
   expect picture.shows(
     if lead < 0 { "cold" } else { "snug" },
@@ -171,6 +182,18 @@ test "small tucks don't carry one sleeper past the other, even across the slack"
   turn = "{each("Mabel", "Arthur")}: kick left {45 * each(0..8)}, snore, tuck 2 400 times"
   picture = picture_of(800 + each(0, 3), turn)
   expect picture.has_first_on_left() and picture.shows("", "")
+
+  // Neither hides the other. A pillow is 74 units wide, and a sleeper 220 high.
+  gap = (picture.figures[1].at - picture.figures[0].at).abs()
+  unit = picture.figures[0].scale.y
+  expect gap.x > 74.0 * unit or gap.y > 220.0 * unit
+}
+
+test "the sleepers keep their own ends until tucks have crept by half the blanket's width" {
+  count = each(28, 29)
+  picture = picture_of(2 * count, "Arthur: kick left 264, tuck 2 {count} times")
+  expect picture.line_up() == [frozen, wound]
+  expect if count == 28 { picture.shows(frozen, wound) } else { picture.shows(wound, frozen) }
 }
 
 // Ways to end up where one began, with N for any number of feet.
