@@ -446,3 +446,16 @@ test "a file by any other name is replaced" with scenarios {
     }
   })
 }
+
+test "a comment can't hide a turn behind a carriage return" with scenarios {
+  with_tool(() => {
+    for (joint, line) in [("60 # hi\r", 3), ("60\n# his reply\r", 4)] {
+      refused = run_command("--diary", input: tug.replace("60\n", joint))
+      expect refused.exit_code == 1 and refused.stdout == ""
+      expect refused.stderr.contains("on line {line}.")
+    }
+
+    input = "{tug}# that is all\n".replace("60", "60 # hi").replace("\n", "\r\n")
+    expect run_command("--diary", input) == run_command("--diary", input: tug)
+  })
+}
