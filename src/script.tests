@@ -232,3 +232,25 @@ test "a damaged script ends in a poster or an announcement" (changes: List<(u16,
 
   expect poster.print(parsed).ends_with("</svg>\n")
 }
+
+table Remark | text: Str {
+  silence    | ""
+  bare       | "#"
+  spaced     | " # hi "
+  quoting    | "\t# \"Zoë # 1"
+}
+
+type Opening = Int where 0 <= it < 4
+type Returns = Int where 1 <= it <= 3
+
+test "a carriage return is harmless at the end of a line, and a mistake before a turn" (
+  opening: Opening,
+  remark: Remark,
+  returns: Returns,
+  last_remark: Remark,
+) {
+  first = ["Ann: roll 6", "habit fuss: snore", "night \"No. #1\"", "#"][opening] + remark.text
+  (second, gap) = ("Old Bob: roll 5{last_remark.text}", "\r".repeat(returns))
+  expect parse("{bed}{first}{gap}\n{second}{gap}") == parse("{bed}{first}\n{second}")
+  expect parse("{bed}{first}{gap}{second}{gap}\n") fails Mistake { line: 3, .. }
+}
