@@ -4,6 +4,7 @@
 - **Do the movements that a `mirror` copies count towards the 10,000 in a turn?** We count them, since that night written out by hand would be refused. Otherwise two sleepers who each `mirror 2 times` would double their turns all night.
 - **Should tucks be drawn so that they close exactly?** `kick left 90, tuck 2 400 times` creeps 16 feet, which can carry one end past the other. Closing them would change every poster with a tuck, so we leave the blanket as it is, and let the sleepers change ends.
 - **Who lies on the left when one end is directly above the other,** as after `kick right 90, roll 10` with no slack? They're neither at one spot nor past each other, so each stays at their own end, and either may be on the left.
+- **Should a comment refuse the rarer line breaks too,** such as a form feed or U+2028? An editor that breaks the line there would show a turn that's really part of the comment. We refuse only the carriage return.
 
 ## Rules that must always hold
 1. The blanket always keeps its length: the slack and the two drawings add up to it, and so does the blanket on the poster and in each frame, at every moment shown.
@@ -37,6 +38,7 @@
 - Capitals make no difference to a name or a word, except that the Turkish ı and İ have to be written the same way each time. A sleeper's name may have several words, but not "and".
 - Every `mirror` in a turn copies the same turn, so `mirror 2 times` doesn't swap back. A turn of nothing but snores is still the latest turn.
 - A `mirror` with nothing to copy, or one that makes a turn too long in any round of a repeat, is blamed on the turn's line, even if the word is in a habit. Later rounds are checked when the repeat's `end` is read, and a turn that morning cuts off isn't checked. Until a habit is used, each `mirror` in it counts as one movement.
+- Only a line feed ends a line. Carriage returns at the end of a line are ignored, but one anywhere else in a comment is a mistake, even if only more comment follows it.
 - Only the first mistake is announced, and nothing is written. An unclosed or overlong repeat is blamed on its first line, but if morning comes in its first round, the blame falls on the turn that's too late.
 - `-o` goes by the name as it's written, so a link with another name can still lead to a `.night` file and replace it. A `.night` name is refused before a wrong `--at` is.
 - `--at` counts the turns that begin at or before its time, each of them whole. 6.00 a.m. is dawn, and any earlier time has a moon. Its hour may begin with a zero, as in `01:30 am`, but can't have three digits. A wrong time is refused before the script is read.

@@ -112,7 +112,7 @@ The latest turn is the one most recently taken, so in a repeat it may differ fro
 - that the command never panics, or how much time and memory it takes
 
 **Only tested:**
-- What a script's words mean, which line is the one at fault, and that a damaged script ends in a poster or an announcement. Habits are compared with a model that writes each one out, and repeats with one that steps through the night.
+- What a script's words mean, which line is the one at fault, and that a damaged script ends in a poster or an announcement. That a carriage return can't hide a turn in a comment. Habits are compared with a model that writes each one out, and repeats with one that steps through the night.
 - That a night with `mirror` has the poster and the diary of that night written out by hand. Generated nights' turns and diaries are compared with a model that copies out the words, and so are one night's posters. Counting a turn's movements against the 10,000 has examples.
 - The shapes and the turning, and that each link is a quarter of a foot.
 - Reading the time after `--at`, which is tried for every minute of the day in 20 spellings.

@@ -36,6 +36,11 @@ pub fn Line.new(number: Int, bytes: [u8]) -> Line {
     rest = rest[size..].trim_start()
   }
 
+  // An editor may show what follows a carriage return as a line of its own.
+  if rest.contains("\r") {
+    fail line.mistake("A carriage return is hiding in its comment. Only a line feed ends a line.")
+  }
+
   line
 }
 
