@@ -208,3 +208,16 @@ test "whatever the names, a caption is complete, and fits between its bedposts" 
     expect rows.all(row => row.y > 1544.0 and row.right < middle + 200.0)
   }
 }
+
+test "every poster opens 1,000 pixels wide, and as long as its paper" (
+  length: Length,
+  pace: Pace,
+  turns: Turns,
+  minute: Minute,
+  has_frames: Bool,
+) {
+  svg = print(written(length, pace, turns), minute, has_frames)
+  (root, height) = (svg.cut('>').0, found(svg, `<rect width="1000" height="`, `"`)[0])
+  expect found(root, ` width="`, `"`) == ["1000"] and found(root, ` height="`, `"`) == [height]
+  expect found(root, ` viewBox="`, `"`) == ["0 0 1000 {height}"]
+}

@@ -50,4 +50,15 @@ def check_opened(svg, height):
     assert scrolled == height
 
 
-check_opened(*poster(FEUD.format(1)))
+def check_in_page(svg, height, width):
+    """A page may link to the poster, or hold its text."""
+    pathlib.Path("linked.svg").write_text(svg, encoding="utf-8")
+    style = f"<style>img, svg {{ width: {width}px }}</style>"
+    (linked, box, paper), _ = measure("page.html", f'<!doctype html>{style}<img src="linked.svg">{svg}{MEASURE}')
+    expect_width([linked, box, paper], width, height)
+
+
+for svg, height in [poster(FEUD.format(1)), poster(FEUD.format(10), "--finest", "--at", "11pm")]:
+    check_opened(svg, height)
+    for width in [400, 1500]:
+        check_in_page(svg, height, width)
