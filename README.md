@@ -5,7 +5,7 @@ A drawing language with two sleepers for pens and one blanket for ink. You write
     stet build
     tmp/main nights/icicle.night -o tmp/icicle.svg
 
-Open the poster in a browser. With no script named, the command reads standard input, and with no `-o` it prints. A mistake in the script gets an announcement and exit code 1. A wrong option or trouble with a file gets 2.
+Open the poster in a browser. It opens 1,000 pixels wide and as long as it needs, and scales in proportion if a web page gives it another width. With no script named, the command reads standard input, and with no `-o` it prints. A mistake in the script gets an announcement and exit code 1. A wrong option or trouble with a file gets 2.
 
 `-o` refuses any name that ends in `.night`, in capitals or not, even if there's no such file. It also refuses the script that's being read, or an exact copy of it, under any name. **Any other file is replaced without warning,** even a script, so give your scripts names that end in `.night`.
 
@@ -124,6 +124,7 @@ The latest turn is the one most recently taken, so in a repeat it may differ fro
 - That no line of type meets another or crosses the border, by the widths of Times for ASCII and a few other characters. A viewer that uses a wider font may differ.
 - That a poster or a diary isn't saved over its script, which test/own_script.py tries for a poster through links and pipes. That a refusal has the right exit code and message.
 - That the SVG's blanket, and each frame's, is in one piece of the right length, which test/posters.py measures.
+- The poster's size on opening and in a web page, which test/browser.py measures in Chromium alone.
 - Time and memory. test/long_scripts.py runs scripts of up to about 1 MB, built to be costly. The fullest night takes about a second and 330 MB, or two seconds and 430 MB with `--finest`. Beyond that, memory grows with the script, by about 60 times its size in the worst case that we measured. A poster can reach about 40 MB, and three times that with its frames. Chromium took a minute and a half to show one of 108 MB.
 
 **Checked at run time:** the indexes, sums and ranges that the compiler couldn't prove safe, which `stet review --guards` lists. One that failed would stop the command with exit code 101. No script is known to do that.

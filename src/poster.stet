@@ -61,9 +61,12 @@ pub fn print(script: Script, minute: Minute = dawn, has_frames: Bool = false) ->
 
   thefts = small_print.draw(record, script.sleepers, top)
   height = thefts.bottom + 56
+
+  // A browser needs both sizes, or it fits the poster to its window. The style lets the height
+  // follow the width in a page that holds the SVG's text.
   svg: Html = """
     <svg xmlns="http://www.w3.org/2000/svg" viewBox="0 0 1000 {height}"
-      font-family="{ink.typeface}">
+      width="1000" height="{height}" style="height:auto" font-family="{ink.typeface}">
     <title>The Great Blanket Act: {title}</title>
     {border(height)}
     {masthead(title)}
