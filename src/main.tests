@@ -459,3 +459,18 @@ test "a comment can't hide a turn behind a carriage return" with scenarios {
     expect run_command("--diary", input) == run_command("--diary", input: tug)
   })
 }
+
+test "a turn of too many letters is told that letters count" with scenarios {
+  input = """
+    sleepers Ann and Bob
+    blanket 100
+    Ann: mutter "goodnight" 1111 times
+    Bob: mutter "goodnight" 1112 times
+
+    """
+  with_tool(() => {
+    refused = run_command("--diary", input)
+    expect refused.exit_code == 1 and refused.stdout == "" and refused.stderr.contains("on line 4.")
+    expect refused.stderr.contains("letter")
+  })
+}
