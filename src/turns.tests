@@ -76,3 +76,33 @@ test "a sleeper may be called Mirror" {
   parsed = script.parse("sleepers Mirror and B\nblanket 5\nB: kick left 1\nMirror: mirror")
   expect parsed.turns[1] == Turn { line: 4, side: :left, movements: [:kick(-1)] }
 }
+
+// Where some mutters may be, with REST for the movements that fill up their turn or habit.
+table Hiding | line: Int | turns: Str {
+  in_turn    | 3         | "Ann: MUTTERS, REST"
+  in_habit   | 3         | "habit fuss: MUTTERS, REST\nAnn: fuss"
+  by_habit   | 4         | "habit fuss: MUTTERS\nAnn: REST, fuss"
+  by_mirror  | 4         | "Ann: MUTTERS\nBob: mirror, REST"
+  in_round   | 5         | "Ann: snore\nrepeat 2\nBob: mirror, REST\nAnn: MUTTERS\nend"
+}
+
+type Spaces = List<Bool> where it.size <= 20
+type Times = Int where 1 <= it <= 400
+
+test "wherever a mutter is, its letters and spaces count just as the announcement says" (
+  hiding: Hiding,
+  spaces: Spaces,
+  times: Times,
+) {
+  words = "o" + spaces.map(is_space => if is_space { " " } else { "z" }).join("")
+  turns = hiding.turns.replace("MUTTERS", "mutter \"{words}\" {times} times")
+  rest = "snore {10_000 - words.size * times} times"
+  expect taken(turns.replace("REST", rest)).any(turn => turn.size == 10_000)
+  _ = taken(turns.replace("REST", "{rest}, snore")) catch mistake {
+    expect mistake.line == hiding.line and mistake.complaint.contains("more than 10000 movements")
+    expect mistake.complaint.contains("Each letter or space in a mutter counts as one movement.")
+    return
+  }
+
+  panic("the turn was accepted")
+}
