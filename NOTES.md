@@ -23,7 +23,7 @@
 - If the other's drawing runs out too, a movement gets what there is, and the rest of it isn't drawn. That's no mistake in the script.
 - Morning is at six, eight hours after bedtime. A script with more turns than fit is refused, and not cut short.
 - The first round of `until morning` must fit, so that no written turn is silently left out. An `until morning` around 20 turns, even from a `repeat`, is refused when the night has room for 16.
-- The limits are 100,000 feet of blanket, 10,000 movements in a turn and 100 characters in a sleeper's name. A script may be any length. So may a title, though one of some hundreds of characters is too small to read.
+- The limits are 100,000 feet of blanket, 10,000 movements in a turn and 100 characters in a sleeper's name. Each letter or space in a mutter counts as one movement, and the announcement says so. A script may be any length. So may a title, though one of some hundreds of characters is too small to read.
 - A sleeper lies on top of the drawing at their own end, and may hide a small flourish altogether.
 - When both ends are at the same spot, to within an eighth of a foot, the first sleeper named lies on the left, on the stage and in frames. Sleepers who have rolled past each other stay at their own ends.
 - A tuck is drawn ending up to half an inch from its start, so many of them make an end creep. That doesn't count as going anywhere. If creep alone crosses two level ends by more than half the blanket's width, the first sleeper named takes whichever end is on the left.

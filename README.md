@@ -69,7 +69,7 @@ A turn is a name, a colon and some movements with commas between them. The sleep
 | `snore` | Nothing at all. |
 | `mirror` | All of the other sleeper's latest turn, with left and right swapped. |
 
-A `habit` names some movements, and may use earlier habits. Any movement or habit can be followed by `3 times`, up to 10,000 movements in a turn. Numbers are whole, and `feet`, `degrees` and `minutes` may be left out.
+A `habit` names some movements, and may use earlier habits. Any movement or habit can be followed by `3 times`, up to 10,000 movements in a turn. Each letter or space in a mutter counts as one movement, so `mutter "goodnight"` is nine, even in a habit or when `mirror` copies it. Numbers are whole, and `feet`, `degrees` and `minutes` may be left out.
 
 ### Mirroring
 
@@ -113,7 +113,8 @@ The latest turn is the one most recently taken, so in a repeat it may differ fro
 
 **Only tested:**
 - What a script's words mean, which line is the one at fault, and that a damaged script ends in a poster or an announcement. That a carriage return can't hide a turn in a comment. Habits are compared with a model that writes each one out, and repeats with one that steps through the night.
-- That a night with `mirror` has the poster and the diary of that night written out by hand. Generated nights' turns and diaries are compared with a model that copies out the words, and so are one night's posters. Counting a turn's movements against the 10,000 has examples.
+- That a night with `mirror` has the poster and the diary of that night written out by hand. Generated nights' turns and diaries are compared with a model that copies out the words, and so are one night's posters.
+- Counting a turn's movements against the 10,000, with generated mutters in turns, habits and mirrors, and what the announcement says of them.
 - The shapes and the turning, and that each link is a quarter of a foot.
 - Reading the time after `--at`, which is tried for every minute of the day in 20 spellings.
 - That the record reaches the small print and the diary, with the right times, names and goods, and that the diary has each turn's line and the feet that it asked for. Generated nights without letters are compared with a model that moves a foot at a time, and letters have examples.

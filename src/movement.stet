@@ -7,7 +7,12 @@ import ./routine { Routine, Step }
 
 // Habits and mirrors multiply, so without a limit a few lines could outlast the audience.
 pub const max_movements = 10_000
-pub const too_many_movements = "The doctor forbids more than {max_movements} movements in one turn."
+
+pub fn too_many_movements(is_mirrored: Bool) -> Text {
+  limit = "The doctor forbids more than {max_movements} movements in one turn."
+  mirrors = if is_mirrored { " Mirrored ones count." } else { "" }
+  "{limit}{mirrors} Each letter or space in a mutter counts as one movement."
+}
 
 pub type Movement =
   | draw(Shape, Feet)
@@ -148,7 +153,7 @@ pub fn read_routine(edit line: Line, habits: Habits) -> Routine {
     once = read_movement(edit line, habits)
     times = line.times(max_movements)
     size += once.size * times
-    if size > max_movements { fail line.mistake(too_many_movements) }
+    if size > max_movements { fail line.mistake(too_many_movements(is_mirrored: false)) }
 
     steps.push(Step { routine: once, times })
     if line.is_finished() { return Routine.series(steps) }

@@ -83,7 +83,7 @@ fn Turns.write_out(self, cue: Cue) -> Turn {
       else fail Mistake { line: cue.line, complaint: nothing_to_mirror }
     reflection = copied.movements.map(movement => movement.mirrored())
     if cue.routine.size_with(reflection) > max_movements {
-      fail Mistake { line: cue.line, complaint: "{too_many_movements} Mirrored ones count." }
+      fail Mistake { line: cue.line, complaint: too_many_movements(is_mirrored: true) }
     }
   }
 

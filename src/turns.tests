@@ -62,7 +62,8 @@ test "mirrored movements count towards the most in a turn" {
   expect taken("Ann: snore 3333 times\nBob: mirror 3 times, snore")[1].size == 10_000
   expect taken("Ann: snore 3333 times\nBob: mirror 3 times, snore, snore") fails Mistake {
     line: 4,
-    complaint: "The doctor forbids more than 10000 movements in one turn. Mirrored ones count.",
+    complaint: "The doctor forbids more than 10000 movements in one turn. Mirrored ones count."
+      + " Each letter or space in a mutter counts as one movement.",
   }
 }
 
