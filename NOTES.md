@@ -1,7 +1,6 @@
 # Notes
 
 ## Open questions about the spec
-- **Do the movements that a `mirror` copies count towards the 10,000 in a turn?** We count them, since that night written out by hand would be refused. Otherwise two sleepers who each `mirror 2 times` would double their turns all night.
 - **Should tucks be drawn so that they close exactly?** `kick left 90, tuck 2 400 times` creeps 16 feet, which can carry one end past the other. Closing them would change every poster with a tuck, so we leave the blanket as it is, and let the sleepers change ends.
 - **Who lies on the left when one end is directly above the other,** as after `kick right 90, roll 10` with no slack? They're neither at one spot nor past each other, so each stays at their own end, and either may be on the left.
 - **Should a comment refuse the rarer line breaks too,** such as a form feed or U+2028? An editor that breaks the line there would show a turn that's really part of the comment. We refuse only the carriage return.
@@ -27,16 +26,19 @@
 - A sleeper lies on top of the drawing at their own end, and may hide a small flourish altogether.
 - When both ends are at the same spot, to within an eighth of a foot, the first sleeper named lies on the left, on the stage and in frames. Sleepers who have rolled past each other stay at their own ends.
 - A tuck is drawn ending up to half an inch from its start, so many of them make an end creep. That doesn't count as going anywhere. If creep alone crosses two level ends by more than half the blanket's width, the first sleeper named takes whichever end is on the left.
-- A robbed roll or letter stops short, and a robbed tuck or coil is pulled tighter. A sleeper who loses a whole flourish faces as they did when they began it.
+- A robbed roll or letter stops short, and a robbed tuck or coil is pulled tighter. But a robbed coil may open out to hold its sleeper, if it's now their newest flourish and still has 80 feet. A sleeper who loses a whole flourish faces as they did when they began it.
 - Only kicks and bent rolls change the way that a sleeper faces.
 - A sleeper who faces left writes from the last letter to the first, so that it reads properly. They lose the first letters first.
 - Slack that's left at dawn lies folded between the two drawings, and moves them apart.
+- A theft counts coils as they were made, even if they form one spiral.
 - All that one turn takes is one theft. The poster grows longer to list them all. A name that is too wide for a row is split, and a long title is set smaller.
 - The colder sleeper tops the bill: THE HUMAN ICICLE with nothing, THE INCREDIBLE SHIVER with up to half of the other's share, and THE SILENT MARTYR with more. If neither draws, they're THE LIVING STATUES. The warmer is billed by what most of their blanket went on. A tie goes to coils, then tucks, then letters.
 - `until morning` may stop partway through any round but its first, and no turn can follow it. A turn counts if it begins before six.
 - `sleepers`, `blanket` and `pace` come before the first turn. The last `pace` wins, but a second title, pair of sleepers or blanket is a mistake.
 - Capitals make no difference to a name or a word, except that the Turkish ı and İ have to be written the same way each time. A sleeper's name may have several words, but not "and".
 - Every `mirror` in a turn copies the same turn, so `mirror 2 times` doesn't swap back. A turn of nothing but snores is still the latest turn.
+- The movements that a `mirror` copies count towards the 10,000 in a turn.
+- A phrase that's split over two mutters is mirrored a mutter at a time, so the two may read in the opposite order.
 - A `mirror` with nothing to copy, or one that makes a turn too long in any round of a repeat, is blamed on the turn's line, even if the word is in a habit. Later rounds are checked when the repeat's `end` is read, and a turn that morning cuts off isn't checked. Until a habit is used, each `mirror` in it counts as one movement.
 - Only a line feed ends a line. Carriage returns at the end of a line are ignored, but one anywhere else in a comment is a mistake, even if only more comment follows it.
 - Only the first mistake is announced, and nothing is written. An unclosed or overlong repeat is blamed on its first line, but if morning comes in its first round, the blame falls on the turn that's too late.

@@ -55,6 +55,12 @@ test "coiling again adds to the same spiral" {
   expect laid(300, "Bob: coil left 100 3 times") == laid(300, "Bob: coil left 300")
 }
 
+test "a robbed coil opens out to hold its sleeper, if it still has 80 feet" {
+  feet = each(80, 79)
+  layout = laid(110, "Bob: coil left 100, roll 10\nAnn: roll {110 - feet}")
+  expect layout.right.is_wound == (feet == 80)
+}
+
 test "a coil the other way, or after a kick, is a new spiral" {
   two = laid(200, "Bob: coil left 100, {each("coil right 100", "kick left 1, coil left 100")}")
   expect (two.right.at - laid(200, "Bob: coil left 200").right.at).length() > 5.0

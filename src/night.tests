@@ -28,6 +28,11 @@ test "a word is stolen a letter at a time" {
     == Goods { whole: [:letter(:s)], part: :letter(:i) }
 }
 
+test "a theft counts coils as they were made, even if they form one spiral" {
+  expect thefts("Bob: coil left 30 3 times\nAnn: roll 80")[0].goods
+    == Goods { whole: [:coil(:left), :coil(:left)], part: :coil(:left) }
+}
+
 test "a turn counts, whole, from the minute that it begins" {
   (minute, feet, robberies): (Minute, Int, Int) = each((0, 0, 0), (9, 0, 0), (10, 50, 1))
   record = record_of("Ann: roll 60\nBob: roll 25 2 times", minute)

@@ -26,6 +26,11 @@ test "what a mirror stood for is swapped back" {
     == [:kick(1), :kick(-2)]
 }
 
+test "a phrase in two mutters is mirrored a mutter at a time" {
+  phrase = "mutter \"good \", mutter \"night\""
+  expect taken("Bob: {phrase}\nAnn: mirror") == taken("Bob: {phrase}\nAnn: {phrase}")
+}
+
 test "a mirror may differ from round to round" {
   expect taken("Ann: kick left 1\nrepeat 3\nBob: mirror\nAnn: mirror, snore\nend\nBob: mirror") == [
     [:kick(1)],
