@@ -84,7 +84,7 @@ The latest turn is the one most recently taken, so in a repeat it may differ fro
 
 **Proved,** for every command:
 - If the name after `-o` ends in `.night`, no file is read or written.
-- A command that's refused saves nothing. That a save which fails leaves the old file whole is up to Stet's library.
+- Nothing is saved when a script is refused for a mistake, or because it would be saved over. That a save which fails leaves the old file whole is up to Stet's library.
 
 **Proved,** for every script:
 - Reading it comes to an end, and so does making its poster or diary. A mistake is blamed on a line that the script has, and every turn that's taken begins before six.
@@ -123,7 +123,7 @@ The latest turn is the one most recently taken, so in a repeat it may differ fro
 - That the bill prints each name with its own title, and that each sleeper is drawn at their own end, with the whole blanket in view. NOTES.md has the one exception, for long runs of small tucks.
 - That the first sleeper named lies on the left after nothing but tucks, kicks and snores, and whenever the two ends are at the same spot.
 - That no line of type meets another or crosses the border, by the widths of Times for ASCII and a few other characters. A viewer that uses a wider font may differ.
-- That a poster or a diary isn't saved over its script, which test/own_script.py tries for a poster through links and pipes. That a refusal has the right exit code and message.
+- That a poster or a diary isn't saved over its script, which test/own_script.py tries for a poster through links and pipes. That a refusal has the right exit code and message, and that a wrong option or a script that can't be read saves nothing.
 - That the SVG's blanket, and each frame's, is in one piece of the right length, which test/posters.py measures.
 - The poster's size on opening and in a web page, which test/browser.py measures in Chromium alone.
 - Time and memory. test/long_scripts.py runs scripts of up to about 1 MB, built to be costly. The fullest night takes about a second and 330 MB, or two seconds and 430 MB with `--finest`. Beyond that, memory grows with the script, by about 60 times its size in the worst case that we measured. A poster can reach about 40 MB, and three times that with its frames. Chromium took a minute and a half to show one of 108 MB.

@@ -41,7 +41,7 @@ fn holds_script(path: Path, source: [u8]) -> Bool {
 }
 
 fn run(night: Path?, out: Path?, minute: Minute, form: Form) -> u8 {
-  // A command that's refused writes nothing.
+  // Nothing is saved if the script is read and then refused.
   claim never uses files except [files.read, io.save_or_print]
   claim if succeeds and result != 0 { io.save_or_print never called }
 

@@ -70,6 +70,14 @@ test "trouble with a file exits with 2, and harms no script" with scenarios {
   })
 }
 
+test "a wrong option or a missing script leaves every file as it was" with scenarios {
+  arguments = each("good --encore", "good --at noon", "nowhere")
+  with_tool(() => {
+    for name in ["old", "new"] { expect run_command("-o {name} {arguments}").exit_code == 2 }
+    expect read_file("old") == "old" and read_file("new") is none
+  })
+}
+
 test "a script on standard input isn't replaced by its poster" with scenarios {
   with_tool(() => {
     expect run_command("-o good", input: good).exit_code == 2
