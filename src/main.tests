@@ -482,3 +482,120 @@ test "a turn of too many letters is told that letters count" with scenarios {
     expect refused.stderr.contains("letter")
   })
 }
+
+test "the diary follows nested repeats, at the last pace that was set" with scenarios {
+  input = """
+    sleepers Ann and Bob
+    blanket 40
+    pace 5
+    pace 60
+    repeat 2 times
+      Ann: tuck 10
+      repeat 2 times
+        Bob: mirror, roll 1
+      end
+    end
+
+    """
+  stdout = """
+    10.00 p.m., line 6: Ann asked for 10 ft and got 10 ft. Ann, 10 ft. Bob, 0 ft. Slack, 30 ft.
+    11.00 p.m., line 8: Bob asked for 11 ft and got 11 ft. Ann, 10 ft. Bob, 11 ft. Slack, 19 ft.
+    12.00 a.m., line 8: Bob asked for 11 ft and got 11 ft. Ann, 10 ft. Bob, 22 ft. Slack, 8 ft.
+    1.00 a.m., line 6: Ann asked for 10 ft and got 10 ft. Ann, 20 ft. Bob, 20 ft. Slack, 0 ft.
+      Ann took 2 ft from Bob: a roll and part of a tuck.
+    2.00 a.m., line 8: Bob asked for 11 ft and got 11 ft. Ann, 9 ft. Bob, 31 ft. Slack, 0 ft.
+      Bob took 11 ft from Ann: a tuck and part of a tuck.
+    3.00 a.m., line 8: Bob asked for 11 ft and got 9 ft. Ann, 0 ft. Bob, 40 ft. Slack, 0 ft.
+      Bob took 9 ft from Ann: a tuck.
+    Finest hour: Ann, 20 ft at 1.00 a.m.
+    Finest hour: Bob, 40 ft at 3.00 a.m.
+    At dawn: Ann, 0 ft. Bob, 40 ft. Slack, 0 ft. In all, 40 ft, as at bedtime.
+
+    """
+  with_tool(() => {
+    expect run_command("--diary", input) == CommandResult { stdout }
+  })
+}
+
+test "the diary names stolen letters, and calls a space a pause" with scenarios {
+  input = "sleepers Ann and Bob\nblanket 137\nAnn: mutter \"hi i\"\nBob: roll 120\n"
+  stdout = """
+    10.00 p.m., line 3: Ann asked for 137 ft and got 137 ft. Ann, 137 ft. Bob, 0 ft. Slack, 0 ft.
+    10.10 p.m., line 4: Bob asked for 120 ft and got 120 ft. Ann, 17 ft. Bob, 120 ft. Slack, 0 ft.
+      Bob took 120 ft from Ann: the letters H and I, a pause and part of the letter I.
+    Finest hour: Ann, 137 ft at 10.00 p.m.
+    Finest hour: Bob, 120 ft at 10.10 p.m.
+    At dawn: Ann, 17 ft. Bob, 120 ft. Slack, 0 ft. In all, 137 ft, as at bedtime.
+
+    """
+  with_tool(() => {
+    expect run_command("--diary", input) == CommandResult { stdout }
+  })
+}
+
+test "the diary counts 13 letters, and marks a name that reads from right to left" with scenarios {
+  name = "אבי"
+  marked = "{name}\u{200e}"
+  input = "sleepers {name} and Bob\nblanket 325\nBob: mutter \"i\" 13 times\n{name}: roll 400\n"
+  stdout = """
+    10.00 p.m., line 3: Bob asked for 325 ft and got 325 ft. {marked}, 0 ft. Bob, 325 ft. Slack, 0 ft.
+    10.10 p.m., line 4: {marked} asked for 400 ft and got 325 ft. {marked}, 325 ft. Bob, 0 ft. Slack, 0 ft.
+      {marked} took 325 ft from Bob: 13 letters.
+    Finest hour: {marked}, 325 ft at 10.10 p.m.
+    Finest hour: Bob, 325 ft at 10.00 p.m.
+    At dawn: {marked}, 325 ft. Bob, 0 ft. Slack, 0 ft. In all, 325 ft, as at bedtime.
+
+    """
+  with_tool(() => {
+    expect run_command("--diary", input) == CommandResult { stdout }
+  })
+}
+
+test "a comment may hold the rarer line breaks, which don't end its line" with scenarios {
+  comment = "# page one\u{c}page two\u{2028}page three"
+  input = "sleepers Ann and Bob\nblanket 100\n{comment}\nAnn: roll 60\n"
+  stdout = """
+    10.00 p.m., line 4: Ann asked for 60 ft and got 60 ft. Ann, 60 ft. Bob, 0 ft. Slack, 40 ft.
+    Finest hour: Ann, 60 ft at 10.00 p.m.
+    Finest hour: Bob, none.
+    At dawn: Ann, 60 ft. Bob, 0 ft. Slack, 40 ft. In all, 100 ft, as at bedtime.
+
+    """
+  with_tool(() => {
+    expect run_command("--diary", input) == CommandResult { stdout }
+  })
+}
+
+test "a later round's mistake is blamed on its turn, and too many rounds on the repeat"
+    with scenarios {
+  (arguments, rest, line): (Str, Str, Int) = each(
+    (
+      "--diary --at 10pm",
+      "Ann: snore 2500 times\nrepeat 2 times\n  Bob: mirror 2 times\n  Ann: mirror 2 times\nend\n",
+      5,
+    ),
+    ("", "pace 120\nrepeat 3 times\n  Ann: roll 10\n  Bob: mirror\nend\n", 4),
+  )
+  with_tool(() => {
+    refused = run_command(arguments, input: "sleepers Ann and Bob\nblanket 100\n{rest}")
+    expect refused.exit_code == 1 and refused.stdout == ""
+    expect refused.stderr.contains("on line {line}.")
+  })
+}
+
+test "an exact copy of the script isn't replaced by its poster" with scenarios {
+  with_tool(() => {
+    for name in ["draft.txt", "copy.txt"] { write_file(name, tug) }
+    stderr = "blanket: the poster would be pasted over its own script\n"
+    expect run_command("draft.txt -o copy.txt") == CommandResult { exit_code: 2, stderr }
+    expect read_file("copy.txt") == tug
+  })
+}
+
+test "a script's name is refused before a wrong time is" with scenarios {
+  stderr = "blanket: -o won't write 'dawn.night', since a name that ends in .night is a script's\n"
+  with_tool(() => {
+    expect run_command("--at noon -o dawn.night", input: tug)
+      == CommandResult { exit_code: 2, stderr }
+  })
+}
