@@ -2,8 +2,8 @@
 import ./diary
 import ./flourish { Side }
 import ./poster
-import ./schedule { Minute, dawn }
 import ./script { Script }
+import ./time_of_night { Minute, dawn }
 
 table Phrase | text: Str {
   mirror     | "mirror"

@@ -1,9 +1,9 @@
 // Tells the night in plain text, a turn at a time, in the small print's words.
 import ./flourish { Side }
 import ./night { Entry, Record }
-import ./schedule { Minute, clock_time }
 import ./script { Script, Sleepers }
 import ./small_print { finest_share, in_feet, printed_name, reckoning, report, standings }
+import ./time_of_night { Minute, clock_time }
 
 fn turn_line(entry: Entry, script: Script) -> Text {
   turn = script.turns[entry.position]

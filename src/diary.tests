@@ -1,5 +1,5 @@
 import ./foot_by_foot { Length, Pace, Turns, written }
-import ./schedule { dawn }
+import ./time_of_night { dawn }
 
 fn lines(source: Str) -> List<Text> {
   print(script.parse(source), dawn).lines().map(line => "{line}")

@@ -3,10 +3,10 @@ import markup
 import ./flourish { Side }
 import ./ink
 import ./night { Record }
-import ./schedule { Minute }
 import ./script { Script }
 import ./small_print { Passage, finest_share }
 import ./stage { Venue }
+import ./time_of_night { Minute }
 
 const spacing = 452  // from the middle of one frame to the middle of the other
 

@@ -1,7 +1,7 @@
 import ./foot_by_foot { Length, Pace, Turns, written }
 import ./page { found, printed_lines }
 import ./poster
-import ./schedule { dawn }
+import ./time_of_night { dawn }
 
 // A stage's sky, blanket and sleepers, with the ids that the main stage has.
 fn picture(svg: Str) -> Text {

@@ -7,8 +7,8 @@ import system
 import ./diary
 import ./poster
 import ./ringmaster
-import ./schedule { Minute, dawn, read_time }
 import ./script
+import ./time_of_night { Minute, dawn, read_time }
 
 // Performs a night's sleep, and writes the dawn as an SVG circus poster.
 data Options {

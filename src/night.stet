@@ -2,8 +2,8 @@
 import ./blanket { Blanket, Drawing, Shares, is_extended, is_remnant }
 import ./flourish { Flourish, Shape, Side, writes_backwards }
 import ./movement { Movement }
-import ./schedule { Minute, dawn }
 import ./script { Script }
+import ./time_of_night { Minute, dawn }
 import ./turns { Turn }
 
 // The flourishes that were pulled right out, newest first, and then one that was only shortened.

@@ -6,10 +6,10 @@ import ./frames
 import ./headline { Placing }
 import ./ink { black, cream, gold, navy, paper, red }
 import ./night
-import ./schedule { Minute, dawn }
 import ./script { Script }
 import ./small_print
 import ./stage
+import ./time_of_night { Minute, dawn }
 
 fn border(height: Int) -> Html {
   """

@@ -5,7 +5,8 @@ import ./flourish { Feet, Side }
 import ./line { Line }
 import ./movement { Habits, read_feet, read_routine }
 import ./ringmaster { Mistake }
-import ./schedule { Pace, Schedule, night_minutes }
+import ./schedule { Pace, Schedule }
+import ./time_of_night { night_minutes }
 import ./turns { Cue, Turn, Turns }
 
 pub data Sleepers { left: Text, right: Text }

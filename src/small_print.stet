@@ -6,8 +6,8 @@ import ./blanket { Shares }
 import ./flourish { Shape, Side }
 import ./ink
 import ./night { Entry, Goods, Record, Theft }
-import ./schedule { clock_time, dawn }
 import ./script { Sleepers }
+import ./time_of_night { clock_time, dawn }
 
 table noun(shape: Shape) -> Str {
   :roll(_, _)     => "roll"

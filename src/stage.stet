@@ -7,8 +7,8 @@ import ./blanket { Blanket }
 import ./flourish { Side }
 import ./ink { black, cream, gold, navy, red, twilight }
 import ./layout { Layout, Point }
-import ./schedule { Minute, dawn }
 import ./stripes
+import ./time_of_night { Minute, dawn }
 
 // The part of the bed that's clear of its canopy, its posts and the sun or moon.
 const room: Point = vec2(780.0, 550.0)
