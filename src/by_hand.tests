@@ -107,7 +107,7 @@ test "a night with mirrors has the turns and the diary of that night written out
   earlier: Minute,
 ) {
   (mirrored, by_hand) = both_ways(length, opener, repeats) else return
-  expect mirrored.order.map(position => copy mirrored.turns[position]) == by_hand.turns
+  expect mirrored.turns == by_hand.turns
   for minute in [dawn, earlier] {
     expect diary.print(mirrored, minute) == diary.print(by_hand, minute)
   }

@@ -5,12 +5,12 @@ import ./script { Script, Sleepers }
 import ./small_print { finest_share, in_feet, printed_name, reckoning, report, standings }
 import ./time_of_night { Minute, clock_time }
 
-fn turn_line(entry: Entry, script: Script) -> Text {
-  turn = script.turns[entry.position]
+fn turn_line(entry: Entry, sleepers: Sleepers) -> Text {
+  turn = entry.turn
   asked = turn.movements.sum(movement => movement.feet_asked())
-  "{clock_time(entry.minute)}, line {turn.line}: {printed_name(script.sleepers, turn.side)} "
+  "{clock_time(entry.minute)}, line {turn.line}: {printed_name(sleepers, turn.side)} "
     + "asked for {in_feet(asked)} and got {in_feet(entry.gained)}. "
-    + standings(entry.shares, script.sleepers)
+    + standings(entry.shares, sleepers)
 }
 
 fn finest_line(record: Record, sleepers: Sleepers, side: Side) -> Text {
@@ -25,7 +25,7 @@ pub fn print(script: Script, minute: Minute) -> Text uses nothing {
   record = night.perform(script, minute)
   var lines = List<Text>()
   for entry in record.entries {
-    lines.push(turn_line(entry, script))
+    lines.push(turn_line(entry, script.sleepers))
     if record.thefts.first_where(theft => theft.minute == entry.minute) is some(theft) {
       lines.push("  {report(theft, script.sleepers)}")
     }

@@ -12,8 +12,8 @@ pub data Goods { whole: List<Shape>, part: Shape? }
 // All that one turn took from the other sleeper. `minute` is how long after bedtime it began.
 pub data Theft { minute: Int, thief: Side, feet: Int, goods: Goods }
 
-// A turn that was taken, and the shares after it. `position` is its place in the script's `turns`.
-pub data Entry { minute: Minute, position: Size, gained: Int, shares: Shares }
+// A turn that was taken, and the shares after it.
+pub data Entry { minute: Minute, turn: Turn, gained: Int, shares: Shares }
 
 // The night as it stands at `minute`.
 pub data Record { minute: Minute, blanket: Blanket, entries: List<Entry>, thefts: List<Theft> }
@@ -150,13 +150,13 @@ fn take_turn(edit blanket: Blanket, turn: Turn, minute: Int) -> Theft? {
 // The blanket once this many turns have been taken.
 spec fn after_turns(script: Script, taken: Int) -> Blanket? {
   if taken <= 0 { return Blanket(script.length) }
-  turn = try script.turn(taken - 1)
+  turn = try script.turns.get(taken - 1)
   after_movements(try after_turns(script, taken - 1), turn.side, turn.movements)
 }
 
 // What the sleeper who lies still has before a turn and after it. `taken` turns came earlier.
 spec fn victim_around(script: Script, taken: Int) -> (Drawing, Drawing)? {
-  victim = (try script.turn(taken)).side.other()
+  victim = (try script.turns.get(taken)).side.other()
   (before, after) = (try after_turns(script, taken), try after_turns(script, taken + 1))
   (before.drawing(victim), after.drawing(victim))
 }
@@ -168,7 +168,7 @@ spec fn is_robbery(script: Script, taken: Int) -> Bool {
 spec fn is_true_record(theft: Theft, script: Script, taken: Int) -> Bool {
   victim_around(script, taken) is some((before, after))
     and theft.minute == taken * script.pace
-    and theft.thief == script.turn(taken)?.side
+    and theft.thief == script.turns.get(taken)?.side
     and theft.feet == before.total() - after.total()
     and is_inventory(theft.goods, before.flourishes, after.flourishes)
 }
@@ -196,11 +196,11 @@ proof fn record_grows(thefts: [Theft], theft: Theft?, script: Script, taken: Int
 spec fn is_true_entry(entry: Entry, script: Script, taken: Int) -> Bool {
   opaque
 
-  script.turn(taken) is some(turn)
+  script.turns.get(taken) is some(turn)
     and after_turns(script, taken) is some(before)
     and after_turns(script, taken + 1) is some(after)
     and entry.minute == taken * script.pace
-    and script.order.get(taken) == entry.position
+    and entry.turn == turn
     and entry.gained == after.drawing(turn.side).total() - before.drawing(turn.side).total()
     and entry.shares.left == after.left.total()
     and entry.shares.right == after.right.total()
@@ -226,10 +226,10 @@ fn tally(edit shares: Shares, side: Side, slack: Size, stolen: Int) -> Int {
 
 // How many of the script's turns count at this time.
 fn turns_begun(script: Script, minute: Minute) -> Size {
-  claim result <= script.order.size
-  claim every taken in 0..script.order.size { (taken < result) == (taken * script.pace <= minute) }
+  claim result <= script.turns.size
+  claim every taken in 0..script.turns.size { (taken < result) == (taken * script.pace <= minute) }
 
-  min(minute / script.pace + 1, script.order.size)
+  min(minute / script.pace + 1, script.turns.size)
 }
 
 // Takes the turns that begin at or before `minute`, each of them whole.
@@ -255,7 +255,7 @@ pub fn perform(script: Script, minute: Minute = dawn) -> Record {
 
   var blanket = Blanket(script.length), entries = List<Entry>(), thefts = List<Theft>()
   var shares = blanket.shares()
-  for taken, position in script.order[..turns_begun(script, minute)] {
+  for taken, turn in script.turns[..turns_begun(script, minute)] {
     // The record so far is true to the turns so far.
     invariant after_turns(script, taken) == blanket
     invariant is_full_record(thefts, script, taken)
@@ -266,12 +266,11 @@ pub fn perform(script: Script, minute: Minute = dawn) -> Record {
     invariant shares.left == blanket.left.total() and shares.right == blanket.right.total()
     invariant shares.slack == blanket.slack
 
-    turn = script.turns[position]
     outcome = take_turn(edit blanket, turn, taken * script.pace)
     prove after_turns(script, taken + 1) == blanket
     proof record_grows(thefts, outcome, script, taken)
     gained = tally(edit shares, turn.side, blanket.slack, stolen: outcome?.feet else 0)
-    entries.push(Entry { minute: taken * script.pace, position, gained, shares })
+    entries.push(Entry { minute: taken * script.pace, turn, gained, shares })
     if outcome is some(theft) { thefts.push(theft) }
   }
 
@@ -279,9 +278,9 @@ pub fn perform(script: Script, minute: Minute = dawn) -> Record {
 }
 
 proof fn later_turns_dont_matter(script: Script, stopped: Script, taken: Int) {
-  require stopped.length == script.length and stopped.turns == script.turns
-  require 0 <= taken <= stopped.order.size <= script.order.size
-  require stopped.order == script.order[..stopped.order.size]
+  require stopped.length == script.length
+  require 0 <= taken <= stopped.turns.size <= script.turns.size
+  require stopped.turns == script.turns[..stopped.turns.size]
   claim after_turns(stopped, taken) == after_turns(script, taken)
 
   if taken > 0 { later_turns_dont_matter(script, stopped, taken - 1) }
@@ -289,12 +288,11 @@ proof fn later_turns_dont_matter(script: Script, stopped: Script, taken: Int) {
 
 // At any moment, the blanket is what the script would leave at dawn if its turns stopped there.
 pub proof fn looking_changes_nothing(script: Script, stopped: Script, minute: Minute) {
-  require stopped.length == script.length and stopped.turns == script.turns
-  require stopped.pace == script.pace
-  require stopped.order == script.order[..turns_begun(script, minute)]
+  require stopped.length == script.length and stopped.pace == script.pace
+  require stopped.turns == script.turns[..turns_begun(script, minute)]
   claim if perform(script, minute) returns shown and perform(stopped, dawn) returns left {
     shown.blanket == left.blanket
   }
 
-  later_turns_dont_matter(script, stopped, stopped.order.size)
+  later_turns_dont_matter(script, stopped, stopped.turns.size)
 }

@@ -41,10 +41,11 @@ test "a turn counts, whole, from the minute that it begins" {
 }
 
 test "every turn has an entry, with what it gained from the slack and by theft" {
-  expect record_of("Ann: roll 60\nrepeat 2\nBob: tuck 70\nend").entries == [
-    Entry { minute: 0, position: 0, gained: 60, shares: Shares { left: 60, right: 0, slack: 40 } },
-    Entry { minute: 10, position: 1, gained: 70, shares: Shares { left: 30, right: 70, slack: 0 } },
-    Entry { minute: 20, position: 1, gained: 30, shares: Shares { left: 0, right: 100, slack: 0 } },
+  entries = record_of("Ann: roll 60\nrepeat 2\nBob: tuck 70\nend").entries
+  expect entries.map(entry => (entry.minute, entry.turn.line, entry.gained, entry.shares)) == [
+    (0, 3, 60, Shares { left: 60, right: 0, slack: 40 }),
+    (10, 5, 70, Shares { left: 30, right: 70, slack: 0 }),
+    (20, 5, 30, Shares { left: 0, right: 100, slack: 0 }),
   ]
 }
 

@@ -24,6 +24,7 @@ fn balanced(steps: Steps) -> List<Step> {
   lines
 }
 
+// The first of the lines is line 4.
 fn night(pace: Pace, lines: [Step]) -> Text {
   written = lines.map(step => match step {
     :turn => "A: snore"
@@ -52,14 +53,14 @@ test "a faster pace is advised just when it would help" (pace: Pace, steps: Step
 // A repeat that's under way. `start` is where its line is, and `round` counts from 1.
 data Running { start: Size, round: Int }
 
-// Steps through the lines by the clock, and returns which of the written turns are taken. Morning
+// Steps through the lines by the clock, and returns the line of each turn that's taken. Morning
 // may only interrupt an `until morning` that has been round once.
-fn model_order(pace: Pace, lines: [Step]) -> List<Size>? {
-  var order = List<Size>(), running = List<Running>(), at = 0
+fn model_order(pace: Pace, lines: [Step]) -> List<Int>? {
+  var order = List<Int>(), running = List<Running>(), at = 0
   while at < lines.size {
     is_night = order.size * pace < 8 * 60
     match lines[at] {
-      :turn if is_night => order.push(lines[..at].count(step => step is :turn))
+      :turn if is_night => order.push(at + 4)
       :turn => {
         may_stop = running.any(each => lines[each.start] is :until_morning and each.round > 1)
         if not may_stop { return none }
@@ -88,7 +89,7 @@ test "the turns match a model that steps through the night" (pace: Pace, steps: 
     return
   }
 
-  expect model_order(pace, lines) == parsed.order
+  expect model_order(pace, lines) == parsed.turns.map(turn => turn.line)
 }
 
 test "a first round that doesn't fit is refused, at the turn that's too late" {

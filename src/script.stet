@@ -7,7 +7,7 @@ import ./movement { Habits, read_feet, read_routine }
 import ./ringmaster { Mistake }
 import ./schedule { Pace, Schedule }
 import ./time_of_night { night_minutes }
-import ./turns { Cue, Turn, Turns }
+import ./turns { Cue, Turn }
 
 pub data Sleepers { left: Text, right: Text }
 
@@ -20,19 +20,14 @@ pub data Script {
   sleepers: Sleepers,
   length: Feet,
   pace: Pace,
-  turns: List<Turn>,  // written out, and again for each round of one that has a mirror
-  order: List<Size>,  // the position in `turns` of each one that's taken
+  turns: List<Turn>,  // in the order that they're taken, with every round of each repeat
 }
-
-// The turn that comes after `taken` others.
-pub spec fn Script.turn(self, taken: Int) -> Turn? { @turns.get(try @order.get(taken)) }
 
 type Reader {
   title: Text? = none,
   sleepers: Sleepers? = none,
   length: Feet? = none,
   habits: Habits = Habits(),
-  turns: Turns = Turns(),
   schedule: Schedule = Schedule(),
 }
 
@@ -76,20 +71,10 @@ fn Reader.read_turn(edit self, edit line: Line, name: Str) {
     "'{name}' is not in this bed. It holds {sleepers.left} and {sleepers.right}."
   )
 
-  @schedule.add(line, @turns.cue_count())
+  // A turn that's too late is blamed for that, whatever is wrong with its movements.
+  @schedule.check_time_for_turn(line)
   routine = read_routine(edit line, @habits)
-  @turns.add(Cue { line: line.number, side, routine })
-}
-
-// A repeat's first round was taken as it was read, so that mistakes are found in order.
-fn Reader.end_repeat(edit self, line: Line) {
-  taken = @schedule.order.size
-  @schedule.close(line)
-  for at, cue in @schedule.order[taken..] {
-    invariant @turns.order.size == old @turns.order.size + at
-
-    @turns.repeat(cue)
-  }
+  @schedule.take_cue(Cue { line: line.number, side, routine })
 }
 
 fn settled_twice(line: Line, what: Str) -> Mistake {
@@ -102,16 +87,11 @@ fn Reader.read_line(edit self, edit line: Line) {
   claim if fails mistake {
     mistake.line == old line.number
       or mistake.line == (old @schedule).open_lines().last()
-      or (old @turns).cue_lines().has(mistake.line)
+      or (old @schedule).turns.cue_lines().has(mistake.line)
   }
 
-  claim every cue in @turns.cue_lines() {
-    cue == old line.number or (old @turns).cue_lines().has(cue)
-  }
-
-  // Just the turns in the schedule have been taken.
-  claim if succeeds {
-    @turns.order.size - old @turns.order.size == @schedule.order.size - old @schedule.order.size
+  claim every cue in @schedule.turns.cue_lines() {
+    cue == old line.number or (old @schedule).turns.cue_lines().has(cue)
   }
 
   claim every open in @schedule.open_lines() {
@@ -142,12 +122,12 @@ fn Reader.read_line(edit self, edit line: Line) {
     @schedule.set_pace(line, pace)
   } else if line.eat("repeat") {
     count = line.amount("time", "times", 1, night_minutes)
-    @schedule.open(line, :times(count))
+    @schedule.open_repeat(line, :times(count))
   } else if line.eat("until") {
     if not line.eat("morning") { fail line.disappointment("'morning'") }
-    @schedule.open(line, :until_morning)
+    @schedule.open_repeat(line, :until_morning)
   } else if line.eat("end") {
-    @end_repeat(line)
+    @schedule.close_repeat(line)
   } else if line.eat("habit") {
     fail line.mistake("A habit's name is followed by a colon, as in: habit fidget: tuck 9")
   } else if not line.is_finished() {
@@ -163,12 +143,8 @@ fn Reader.read_line(edit self, edit line: Line) {
 pub fn parse(source: [u8]) -> Script fails Mistake uses nothing {
   claim terminates
 
-  // Every turn that's taken is one of the script's, and begins before six.
-  claim if succeeds {
-    every position in result.order { position < result.turns.size }
-  }
-
-  claim if succeeds { (result.order.size - 1) * result.pace < 8 * 60 }
+  // Every turn begins before six.
+  claim if succeeds { (result.turns.size - 1) * result.pace < 8 * 60 }
 
   // A mistake is on one of the script's lines.
   claim if fails mistake { 1 <= mistake.line <= source.parts('\n').size }
@@ -181,8 +157,7 @@ pub fn parse(source: [u8]) -> Script fails Mistake uses nothing {
     invariant number + _rest.remaining().size == source.parts('\n').size
     invariant number >= 0 and 1 <= last_line <= max(number, 1)
     invariant every open in reader.schedule.open_lines() { 1 <= open <= number }
-    invariant every cue in reader.turns.cue_lines() { 1 <= cue <= number }
-    invariant reader.turns.order.size == reader.schedule.order.size
+    invariant every cue in reader.schedule.turns.cue_lines() { 1 <= cue <= number }
 
     number += 1
     var line =
@@ -193,13 +168,6 @@ pub fn parse(source: [u8]) -> Script fails Mistake uses nothing {
 
   sleepers = reader.sleepers else fail Mistake { line: last_line, complaint: no_sleepers }
   length = reader.length else fail Mistake { line: last_line, complaint: no_blanket }
-  reader.schedule.finish()
-  Script {
-    title: reader.title,
-    sleepers,
-    length,
-    pace: reader.schedule.pace,
-    turns: reader.turns.all,
-    order: reader.turns.order,
-  }
+  turns = reader.schedule.finish()
+  Script { title: reader.title, sleepers, length, pace: reader.schedule.pace, turns }
 }

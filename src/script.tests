@@ -3,7 +3,10 @@ import ./poster
 
 const bed = "sleepers Ann and Old Bob\nblanket 100 feet\n"
 
-fn movements(text: Str) -> List<Movement> { parse(bed + text).turns[0].movements }
+fn movements(text: Str) -> List<Movement> { parse(bed + text).turns[0].movements.value }
+
+// The line of each turn that's taken. The text begins on line 3.
+fn turn_lines(text: Str) -> List<Int> { parse(bed + text).turns.map(turn => turn.line) }
 
 fn expect_mistake(source: [u8], line: Int, words: Str) {
   _ = parse(source) catch mistake {
@@ -140,7 +143,7 @@ test "habits match a model that writes each one out in full" (habits: Repertoire
       for _ in 0..times { whole.extend(model[at]) }
     }
 
-    expect parse("{source}Ann: h{model.size}").turns[0].movements == whole
+    expect parse("{source}Ann: h{model.size}").turns[0].movements.value == whole
     model.push(whole)
   }
 }
@@ -175,14 +178,14 @@ test "a habit's name makes no difference to what it does, wherever it's used" {
 }
 
 test "repeats nest" {
-  expect parse("{bed}repeat 2 times\nAnn: snore\nrepeat 2\nOld Bob: snore\nend\nend").order
-    == [0, 1, 1, 0, 1, 1]
+  expect turn_lines("repeat 2 times\nAnn: snore\nrepeat 2\nOld Bob: snore\nend\nend")
+    == [4, 6, 6, 4, 6, 6]
 }
 
 test "morning stops the last round wherever it has got to" {
   night = "Ann: snore\nuntil morning\nOld Bob: snore\nAnn: snore\nend\n"
-  expect parse("{bed}{night}").order.size == 48
-  expect parse("{bed}pace 140 minutes\n{night}").order == [0, 1, 2, 1]
+  expect parse("{bed}{night}").turns.size == 48
+  expect turn_lines("pace 140 minutes\n{night}") == [4, 6, 7, 6]
   expect_mistake("{bed}{night}Ann: snore", 8, "No turn can follow")
   expect_mistake("{bed}{night}pace 1", 8, "before the first turn")
 }
@@ -195,7 +198,7 @@ test "a turn after 'until morning' isn't put down to the pace" {
 }
 
 test "a repeat that outlasts the night is refused" {
-  expect parse("{bed}repeat 48\nAnn: snore\nend").order.size == 48
+  expect parse("{bed}repeat 48\nAnn: snore\nend").turns.size == 48
   expect_mistake(
     "{bed}repeat 49\nAnn: snore\nend",
     3,

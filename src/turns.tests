@@ -5,8 +5,7 @@ const bed = "sleepers Ann and Bob\nblanket 100\n"
 
 // The movements of each turn that's taken.
 fn taken(turns: Str) -> List<List<Movement>> {
-  parsed = script.parse(bed + turns)
-  parsed.order.map(position => copy parsed.turns[position].movements)
+  script.parse(bed + turns).turns.map(turn => copy turn.movements.value)
 }
 
 test "a mirror stands for the other's latest turn, wherever it comes" {
@@ -44,8 +43,9 @@ test "a mirror may differ from round to round" {
   ]
 }
 
-test "the rounds of a turn without a mirror aren't written out again" {
-  expect script.parse("{bed}repeat 3\nAnn: snore\nBob: mirror\nend").order == [0, 1, 0, 2, 0, 3]
+test "each round takes the repeat's turns in order, with a mirror or without" {
+  turns = script.parse("{bed}repeat 3\nAnn: snore\nBob: mirror\nend").turns
+  expect turns.map(turn => turn.line) == [4, 5, 4, 5, 4, 5]
 }
 
 test "a mirror with nothing to copy is blamed on its turn, and before any later mistake" {
@@ -80,7 +80,7 @@ test "a turn that outgrows the limit in a later round is blamed, unless morning 
 
 test "a sleeper may be called Mirror" {
   parsed = script.parse("sleepers Mirror and B\nblanket 5\nB: kick left 1\nMirror: mirror")
-  expect parsed.turns[1] == Turn { line: 4, side: :left, movements: [:kick(-1)] }
+  expect parsed.turns[1] == Turn { line: 4, side: :left, movements: Frozen.of([:kick(-1)]) }
 }
 
 // Where some mutters may be, with REST for the movements that fill up their turn or habit.

@@ -38,6 +38,10 @@ def check(name, script, fault=None, megabytes=200, options=()):
     assert usage.ru_utime < 15, f"{name} took {usage.ru_utime:.0f} s"
 
 
+# The rounds of a turn without a mirror share its movements. A copy for each would take over 100 MB.
+snoring = f"{BED}until morning\nA: snore {MANY} times\nend"
+check("the longest turn, all night", snoring, megabytes=60, options=["--diary"])
+
 large = f"{BED}habit a: snore {MANY} times\n"
 renamed = large + lines(3000, lambda at: f"habit h{at}: a")
 check("a large habit by many names", renamed + "A: h2999")
