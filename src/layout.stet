@@ -159,35 +159,11 @@ fn slack_links(feet: Size) -> List<F64> {
 // One end of the blanket. A sleeper who `is_wound` is at the centre of a spiral or a rosette.
 pub data End { at: Point, outward: Point, is_wound: Bool }
 
-// `joints` has the ends of all the links, from the left sleeper to the right one. `creep` is how
-// much of the way from the left end to the right one is only due to tucks that don't quite close.
-pub data Layout { joints: List<Point>, left: End, right: End, creep: Point }
+// `joints` has the ends of all the links, from the left sleeper to the right one.
+pub data Layout { joints: List<Point>, left: End, right: End }
 
 pub fn Layout.end(self, side: Side) -> End {
   if side == :left { @left } else { @right }
-}
-
-// Rolls of whole feet and degrees seldom meet exactly, so ends this close are at the same spot.
-const same_spot = link_feet / 2.0
-
-// Whether the ends are at the same spot, or are level and haven't been rolled past each other.
-pub fn Layout.is_abreast(self) -> Bool {
-  drawn = @right.at - @left.at
-  meant = drawn - @creep
-  drawn.length() < same_spot or (meant.y.abs() < same_spot and meant.x > -same_spot)
-}
-
-// A tuck goes nowhere, but its straight links end a little to one side of its start, and thousands
-// of tucks can add up to hundreds of feet. The flourishes are in the order of the `joints`.
-fn tuck_creep(joints: [Point], flourishes: [Flourish]) -> Point {
-  var creep: Point = vec2(0.0, 0.0), start = 0
-  for flourish in flourishes {
-    end = start + flourish.feet * links_per_foot
-    if flourish.shape == :tuck { creep += joints[end] - joints[start] }
-    start = end
-  }
-
-  creep
 }
 
 fn End.new(at: Point, neighbour: Point, flourishes: [Flourish]) -> End {
@@ -232,7 +208,6 @@ pub fn lay_out(blanket: Blanket) -> Layout {
   right = joined_coils(blanket.right.flourishes)
   var directions = drawing_links(left).reversed().map(direction => direction + pi)
   directions.append(slack_links(blanket.slack))
-  right_start = directions.size
   directions.append(drawing_links(right))
 
   var joints: List<Point> = [vec2(0.0, 0.0)]
@@ -246,6 +221,5 @@ pub fn lay_out(blanket: Blanket) -> Layout {
   last = directions.size
   left_end = End(joints[0], joints[1], left)
   right_end = End(joints[last], joints[last - 1], right)
-  creep = tuck_creep(joints, left.reversed()) + tuck_creep(joints[right_start..], right)
-  Layout { joints, left: left_end, right: right_end, creep }
+  Layout { joints, left: left_end, right: right_end }
 }

@@ -6,7 +6,8 @@ import ./artiste { Cover, Mood }
 import ./blanket { Blanket }
 import ./flourish { Side }
 import ./ink { black, cream, gold, navy, red, twilight }
-import ./layout { Layout, Point }
+import ./layout { Point }
+import ./places
 import ./stripes
 import ./time_of_night { Minute, dawn }
 
@@ -99,41 +100,6 @@ fn bedpost(x: Int) -> Html {
     """
 }
 
-// Where a sleeper's middle is. `away` is 1 if the blanket reaches them from the left, or else -1.
-data Place { at: Point, away: F64 }
-
-// A sleeper who is wound lies on their end, and any other just beyond it. If that would put one on
-// top of the other, or swap two who are abreast, they lie back to back. `unit` is the feet to one
-// of the artiste's units.
-fn places(laid: Layout, unit: F64) -> List<Place> {
-  reach = vec2(artiste.reach * unit, 0.0)
-  natural = Side.all.map(side => {
-    end = laid.end(side)
-    away = if end.outward.x < 0.0 { -1.0 } else { 1.0 }
-    Place { at: if end.is_wound { end.at } else { end.at + reach.scale(away) }, away }
-  })
-
-  gap = (natural[0].at - natural[1].at).abs()
-  are_apart = gap.x >= 2.0 * reach.x or gap.y >= artiste.height * unit
-  are_swapped = laid.is_abreast() and natural[0].at.x >= natural[1].at.x
-  if are_apart and not are_swapped { natural } else { back_to_back(laid, reach) }
-}
-
-fn back_to_back(laid: Layout, reach: Point) -> List<Place> {
-  var left = laid.left.at, right = laid.right.at
-
-  // Where tucks have crept so far that the two would overlap or cross, each takes the nearer end.
-  if laid.is_abreast() and left.x - right.x > layout.blanket_width / 2.0 {
-    swap(edit left, edit right)
-  }
-
-  away = if laid.is_abreast() or left.x <= right.x { 1.0 } else { -1.0 }
-  [
-    Place { at: left - reach.scale(away), away: -away },
-    Place { at: right + reach.scale(away), away },
-  ]
-}
-
 fn pose(blanket: Blanket, side: Side, is_wound: Bool) -> (Mood, Cover) {
   // A sleeper is cold just when they have less than half of what has been drawn.
   claim (result.0 == :cold) == (2 * blanket.drawing(side).total() < blanket.length - blanket.slack)
@@ -160,7 +126,7 @@ pub fn draw(blanket: Blanket, minute: Minute, venue: Venue = :main_stage) -> Htm
   unit = max(sleeper_feet, smallest_sleeper / Camera.showing(laid.joints).scale) / artiste.height
   extent = vec2(artiste.half_width, artiste.height / 2.0).scale(unit)
   var sleepers = List<Html>(), corners = List<Point>()
-  for at, place in places(laid, unit) {
+  for at, place in places.choose(blanket, laid, unit) {
     side = Side.all[at]
     (mood, cover) = pose(blanket, side, laid.end(side).is_wound)
     corners.extend([place.at - extent, place.at + extent])

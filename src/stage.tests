@@ -1,3 +1,4 @@
+import ./blanket { Drawing }
 import ./flourish { Angle, Shape }
 import ./night
 import ./page { found }
@@ -16,10 +17,30 @@ test "one is wound in the spiral, and the other lies under a corner" {
 
 type Some = Int where 1 <= it <= 200
 
-// Only then do the sleepers change ends.
-fn has_crept_past(laid: Layout) -> Bool {
-  laid.is_abreast() and laid.left.at.x - laid.right.at.x > 1.2
+// How far to the right of the second sleeper's end the first's has crept, or 0 if it isn't there or
+// it took more than creep. This goes a foot at a time, and shares nothing with places.stet.
+fn crossed_by_creep(blanket: Blanket) -> F64 {
+  joints = layout.lay_out(blanket).joints
+  is_tucked = tucked_feet(blanket.left).reversed()
+    + List.filled(blanket.slack, false)
+    + tucked_feet(blanket.right)
+  var without_tucks: Point = vec2(0.0, 0.0)
+  for foot, is_tuck in is_tucked {
+    if not is_tuck { without_tucks += joints[4 * foot + 4] - joints[4 * foot] }
+  }
+
+  span = joints[joints.size - 1] - joints[0]
+  would_be_level_and_in_order = without_tucks.y.abs() < 0.125 and without_tucks.x > -0.125
+  if span.length() < 0.125 or would_be_level_and_in_order { max(-span.x, 0.0) } else { 0.0 }
 }
+
+// Whether each foot of a drawing is in a tuck, from its oldest end.
+fn tucked_feet(drawing: Drawing) -> List<Bool> {
+  drawing.flourishes.flat_map(each => List.filled(each.feet, each.shape == :tuck))
+}
+
+// Only then do the sleepers change ends.
+fn has_crept_past(blanket: Blanket) -> Bool { crossed_by_creep(blanket) > 1.2 }
 
 test "each sleeper holds their end, and neither hides the other" (
   length: Some,
@@ -32,13 +53,13 @@ test "each sleeper holds their end, and neither hides the other" (
   }
 
   laid = layout.lay_out(blanket)
-  [left, right] = places(laid, 0.1) else panic("there are two sleepers")
-  first: Side = if has_crept_past(laid) { :right } else { :left }
+  [left, right] = places.choose(blanket, laid, 0.1)
+  first: Side = if has_crept_past(blanket) { :right } else { :left }
   (left_end, right_end) = (laid.end(first).at, laid.end(first.other()).at)
   expect (left.at - left_end).length() < 4.41 and (right.at - right_end).length() < 4.41
 
   // Two who are abreast keep their sides, and so lie closer by as much as their ends have crossed.
-  crossed = if laid.is_abreast() { max(left_end.x - right_end.x, 0.0) } else { 0.0 }
+  crossed = if first == :left { crossed_by_creep(blanket) } else { 0.0 }
   gap = (left.at - right.at).abs()
   expect gap.x > 8.79 - crossed or gap.y > 21.99
 }
@@ -115,7 +136,7 @@ test "the colder sleeper is at the colder end, and the whole blanket is in view"
   }
 
   var lead = blanket.left.feet() - blanket.right.feet()
-  if has_crept_past(layout.lay_out(blanket)) { lead = -lead }
+  if has_crept_past(blanket) { lead = -lead }
   picture = read_picture(blanket)
   expect picture.shows(
     if lead < 0 { "cold" } else { "snug" },
@@ -194,6 +215,18 @@ test "the sleepers keep their own ends until tucks have crept by half the blanke
   picture = picture_of(2 * count, "Arthur: kick left 264, tuck 2 {count} times")
   expect picture.line_up() == [frozen, wound]
   expect if count == 28 { picture.shows(frozen, wound) } else { picture.shows(wound, frozen) }
+}
+
+test "a sleeper who has crept clear above or below the other may keep their own end" {
+  picture = picture_of(2000, "Arthur: kick right 4, tuck 2 1000 times")
+  expect picture.blanket[0].x - picture.blanket[8000].x > 1.2
+  expect picture.has_first_on_left() and picture.shows(frozen, wound)
+}
+
+test "when one end is directly above the other, each sleeper stays at their own" {
+  turn = "kick {each("left", "right")} 90, roll 10"
+  expect picture_of(10, "Mabel: {turn}").shows(covered, frozen)
+  expect picture_of(10, "Arthur: {turn}").shows(frozen, covered)
 }
 
 // Ways to end up where one began, with N for any number of feet.
