@@ -1,7 +1,6 @@
 import ./page { found }
+import ./samples { ann_and_bob }
 import ./wood_type
-
-const sleepers = Sleepers { left: "Ann", right: "Bob" }
 
 fn divided(left: Int, right: Int) -> Blanket {
   var blanket = Blanket(100)
@@ -24,7 +23,7 @@ test "the top of the bill goes by the shares" {
 }
 
 test "each name goes with its own title" {
-  (one, other) = (draw(divided(0, 9), sleepers), draw(divided(9, 0), sleepers))
+  (one, other) = (draw(divided(0, 9), ann_and_bob), draw(divided(9, 0), ann_and_bob))
   expect one.text()
     .contains("BOB as THE LIVING COCOON and, under a single corner, ANN as THE HUMAN")
   expect other.text()
@@ -51,7 +50,8 @@ test "the warmer sleeper's title follows what most of a mixed drawing went on" {
     (:letter(:z), "THE MIDNIGHT ORATOR"),
     (:roll(0, 30), "THE GREAT STEAMROLLER"),
   )
-  (ahead, behind) = (draw(mixed(side, shape, 31), sleepers), draw(mixed(side, shape, 29), sleepers))
+  (ahead, behind) =
+    (draw(mixed(side, shape, 31), ann_and_bob), draw(mixed(side, shape, 29), ann_and_bob))
   expect ahead.text().contains("<desc>{name} as {title} and")
   expect behind.text().contains("<desc>{name} as ") and not behind.text().contains(title)
 }
@@ -69,7 +69,7 @@ test "what has been stolen no longer counts towards a title" {
   blanket.draw(:left, :tuck, 40)
   blanket.draw(:left, :coil(:left), 60)
   blanket.draw(:right, :roll(0, 21), 21)
-  expect Bill(blanket, sleepers).title == "THE PRIZE DAHLIA"
+  expect Bill(blanket, ann_and_bob).title == "THE PRIZE DAHLIA"
 }
 
 test "the bill is printed in full, and not only described" {
@@ -88,7 +88,7 @@ test "the bill is printed in full, and not only described" {
     (4, 2, "ANN as/THE PRIZE DAHLIA/and, at great personal cost, BOB as/THE INCREDIBLE/SHIVER"),
     (4, 5, "BOB as/THE LIVING COCOON/and, very nearly warm, ANN as/THE SILENT/MARTYR"),
   )
-  svg = draw(divided(left, right), sleepers)
+  svg = draw(divided(left, right), ann_and_bob)
   plain = found(svg.text(), `text-anchor="middle">`, "<")
   capitals = found(svg.text(), "aria-label='", "'")
   expect [plain[0], capitals[0], plain[1], capitals[1], capitals[2]].join("/") == lines
@@ -97,6 +97,6 @@ test "the bill is printed in full, and not only described" {
 test "there are capitals for every title" {
   titles = Top.all.map(top => "{top.upper} {top.lower}")
     + Speciality.all.map(kind => "{kind.title}")
-    + [Bill(divided(1, 1), sleepers).title]
+    + [Bill(divided(1, 1), ann_and_bob).title]
   for char in titles.join("").chars { expect wood_type.capital(char).width > 0 }
 }

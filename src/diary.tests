@@ -1,4 +1,5 @@
 import ./foot_by_foot { Length, Pace, Turns, written }
+import ./samples { source_of }
 import ./time_of_night { dawn }
 
 fn lines(source: Str) -> List<Text> {
@@ -8,8 +9,8 @@ fn lines(source: Str) -> List<Text> {
 test "a word asks for the same feet whichever way it's written, even if it comes up short" {
   name = each("Ann", "Bob")
   turn = "{name}: mutter \"hi\", kick left 180, mutter \"hi\""
-  expect lines("sleepers Ann and Bob\nblanket 999\n{turn}")[0].contains("for 200 ft and got 200 ft")
-  expect lines("sleepers Ann and Bob\nblanket 130\n{turn}")[0].contains("for 200 ft and got 130 ft")
+  expect lines(source_of(999, turn))[0].contains("for 200 ft and got 200 ft")
+  expect lines(source_of(130, turn))[0].contains("for 200 ft and got 130 ft")
 }
 
 test "the greediest turn is told in full, on a late line" {

@@ -1,6 +1,7 @@
 import ./foot_by_foot { Length, Pace, Turns, written }
 import ./page { found, printed_lines }
 import ./poster
+import ./samples { script_of }
 import ./time_of_night { dawn }
 
 // A stage's sky, blanket and sleepers, with the ids that the main stage has.
@@ -29,7 +30,7 @@ test "each frame shows what --at would, for the finest hour that the model finds
 
 // Where each caption is centred, and its words.
 fn captions(turns: Str) -> List<(F64, Text)> {
-  parsed = script.parse("sleepers Ann and Bob\nblanket 2000\n{turns}")
+  parsed = script_of(2000, turns)
   passage = draw(parsed, night.perform(parsed), 0) else return []
   printed_lines(passage.svg.text())[1..]
     .map(row => (((row.left + row.right) / 2.0).round(), row.text))
@@ -46,6 +47,6 @@ test "a lone frame is centred" {
 }
 
 test "a night of statues has no frames, and no room is made for them" {
-  parsed = script.parse("sleepers Ann and Bob\nblanket 9\nAnn: snore")
+  parsed = script_of(9, "Ann: snore")
   expect poster.print(parsed, has_frames: true) == poster.print(parsed)
 }

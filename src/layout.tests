@@ -1,10 +1,8 @@
-import ./flourish { Angle, Shape }
 import ./night
+import ./samples { SomeFeet, Tosses, record_of, tossed }
 import ./script
 
-fn laid(feet: Int, turns: Str) -> Layout {
-  lay_out(night.perform(script.parse("sleepers Ann and Bob\nblanket {feet}\n{turns}")).blanket)
-}
+fn laid(feet: Int, turns: Str) -> Layout { lay_out(record_of(feet, turns).blanket) }
 
 // Whether the right end is this far across and up from the left one.
 fn Layout.spans(self, x: F64, y: F64, within: F64 = 0.05) -> Bool {
@@ -86,19 +84,8 @@ test "a word reads the same from either side of the bed" {
   for at, joint in left.joints { expect (joint - right.joints[at]).length() < 1e-6 }
 }
 
-type Some = Int where 1 <= it <= 300
-
-test "the blanket lies in one piece of its own length" (
-  length: Some,
-  steps: List<(Side, Angle, Shape, Some)>,
-) {
-  var blanket = Blanket(length)
-  for (side, degrees, shape, feet) in steps {
-    blanket.kick(side, degrees)
-    blanket.draw(side, shape, feet)
-  }
-
-  joints = lay_out(blanket).joints
+test "the blanket lies in one piece of its own length" (length: SomeFeet, steps: Tosses) {
+  joints = lay_out(tossed(length, steps)).joints
   expect joints.size == 4 * length + 1
   for at in 1..joints.size {
     expect ((joints[at] - joints[at - 1]).length() - 0.25).abs() < 1e-9

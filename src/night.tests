@@ -1,8 +1,6 @@
-fn record_of(turns: Str, minute: Minute = dawn) -> Record {
-  perform(script.parse("sleepers Ann and Bob\nblanket 100\n{turns}"), minute)
-}
+import ./samples { record_of }
 
-fn thefts(turns: Str) -> List<Theft> { record_of(turns).thefts }
+fn thefts(turns: Str) -> List<Theft> { record_of(100, turns).thefts }
 
 test "using up the slack is no theft" { expect thefts("Ann: tuck 60\nBob: tuck 40").is_empty() }
 
@@ -35,13 +33,13 @@ test "a theft counts coils as they were made, even if they form one spiral" {
 
 test "a turn counts, whole, from the minute that it begins" {
   (minute, feet, robberies): (Minute, Int, Int) = each((0, 0, 0), (9, 0, 0), (10, 50, 1))
-  record = record_of("Ann: roll 60\nBob: roll 25 2 times", minute)
+  record = record_of(100, "Ann: roll 60\nBob: roll 25 2 times", minute)
   expect record.blanket.left.feet() == min(60, 100 - feet) and record.blanket.right.feet() == feet
   expect record.thefts.size == robberies
 }
 
 test "every turn has an entry, with what it gained from the slack and by theft" {
-  entries = record_of("Ann: roll 60\nrepeat 2\nBob: tuck 70\nend").entries
+  entries = record_of(100, "Ann: roll 60\nrepeat 2\nBob: tuck 70\nend").entries
   expect entries.map(entry => (entry.minute, entry.turn.line, entry.gained, entry.shares)) == [
     (0, 3, 60, Shares { left: 60, right: 0, slack: 40 }),
     (10, 5, 70, Shares { left: 30, right: 70, slack: 0 }),
@@ -51,11 +49,12 @@ test "every turn has an entry, with what it gained from the slack and by theft" 
 
 test "a finest hour is the earliest of its equals, among the turns so far" {
   turns = "Ann: roll 60\nAnn: snore\nBob: roll 50\nAnn: roll 10\nAnn: roll 1"
-  expect record_of(turns, 39).finest_hour(:left)?.minute == 0
-  expect record_of(turns, 40).finest_hour(:left)?.minute == 40
-  expect record_of(turns).finest_hour(:right)?.minute == 20
+  expect record_of(100, turns, 39).finest_hour(:left)?.minute == 0
+  expect record_of(100, turns, 40).finest_hour(:left)?.minute == 40
+  expect record_of(100, turns).finest_hour(:right)?.minute == 20
 }
 
 test "one who never held any has no finest hour" {
-  expect record_of(each("", "Ann: roll 9", "Bob: snore, kick left 9")).finest_hour(:right) is none
+  expect record_of(100, each("", "Ann: roll 9", "Bob: snore, kick left 9")).finest_hour(:right)
+    is none
 }

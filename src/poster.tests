@@ -1,6 +1,7 @@
 import ./flourish { Side }
 import ./foot_by_foot { Length, Pace, Turns, written }
 import ./page { found, printed_lines }
+import ./samples { script_of }
 
 const icicle: [u8] = embed "../nights/icicle.night"
 const fair_draw: [u8] = embed "../nights/fair-draw.night"
@@ -41,8 +42,7 @@ table Phrase  | text: Str {
 
 test "any script ends in a poster or a mistake" (phrases: List<Phrase>, length: u8) {
   lines = phrases.map(phrase => phrase.text).join("\n")
-  source = "sleepers Ann and Bob\nblanket {length}\nhabit fuss: tuck 9, kick left 50\n{lines}"
-  parsed = script.parse(source) catch mistake {
+  parsed = script_of(length, "habit fuss: tuck 9, kick left 50\n{lines}") catch mistake {
     expect length == 0 or mistake.complaint.starts_with("Morning comes first")
     return
   }

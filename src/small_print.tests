@@ -1,8 +1,6 @@
-const sleepers = Sleepers { left: "Ann", right: "Bob" }
+import ./samples { ann_and_bob, record_of }
 
-fn printed(turns: Str) -> Passage {
-  draw(night.perform(script.parse("sleepers Ann and Bob\nblanket 1000\n{turns}")), sleepers, 0)
-}
+fn printed(turns: Str) -> Passage { draw(record_of(1000, turns), ann_and_bob, 0) }
 
 test "stolen goods are listed by kind" {
   expect inventory(Goods { whole: [], part: :coil(:left) }) == "part of a coil"
@@ -36,8 +34,7 @@ test "a name that reads from right to left is kept apart from its sleeper's shar
 }
 
 test "the last line gives the time, unless it's dawn" {
-  parsed = script.parse("sleepers Ann and Bob\nblanket 9")
-  expect reckoning(night.perform(parsed, 220), sleepers).starts_with("At 1.40 a.m.: Ann, 0 ft.")
-  expect reckoning(night.perform(parsed, 479), sleepers).starts_with("At 5.59 a.m.: Ann, 0 ft.")
-  expect reckoning(night.perform(parsed, 480), sleepers).starts_with("At dawn: Ann, 0 ft.")
+  expect reckoning(record_of(9, "", 220), ann_and_bob).starts_with("At 1.40 a.m.: Ann, 0 ft.")
+  expect reckoning(record_of(9, "", 479), ann_and_bob).starts_with("At 5.59 a.m.: Ann, 0 ft.")
+  expect reckoning(record_of(9, "", 480), ann_and_bob).starts_with("At dawn: Ann, 0 ft.")
 }

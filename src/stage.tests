@@ -1,8 +1,7 @@
 import ./blanket { Drawing }
 import ./flourish { Angle, Shape }
-import ./night
 import ./page { found }
-import ./script
+import ./samples { SomeFeet, Tosses, record_of, tossed }
 
 expect Camera.showing([vec2(0.0, 0.0), vec2(75.6, 4.0)])
   == Camera { scale: 10.0, focus: vec2(37.8, 2.0) }
@@ -14,8 +13,6 @@ test "one is wound in the spiral, and the other lies under a corner" {
   expect picture.text().contains("A snug sleeper, with a cocoon")
   expect picture.text().contains("A cold sleeper, with a corner")
 }
-
-type Some = Int where 1 <= it <= 200
 
 // How far to the right of the second sleeper's end the first's has crept, or 0 if it isn't there or
 // it took more than creep. This goes a foot at a time, and shares nothing with places.stet.
@@ -42,16 +39,8 @@ fn tucked_feet(drawing: Drawing) -> List<Bool> {
 // Only then do the sleepers change ends.
 fn has_crept_past(blanket: Blanket) -> Bool { crossed_by_creep(blanket) > 1.2 }
 
-test "each sleeper holds their end, and neither hides the other" (
-  length: Some,
-  steps: List<(Side, Angle, Shape, Some)>,
-) {
-  var blanket = Blanket(length)
-  for (side, degrees, shape, feet) in steps {
-    blanket.kick(side, degrees)
-    blanket.draw(side, shape, feet)
-  }
-
+test "each sleeper holds their end, and neither hides the other" (length: SomeFeet, steps: Tosses) {
+  blanket = tossed(length, steps)
   laid = layout.lay_out(blanket)
   [left, right] = places.choose(blanket, laid, 0.1)
   first: Side = if has_crept_past(blanket) { :right } else { :left }
@@ -126,15 +115,10 @@ test "each sleeper lies at their own end, under what they've drawn" {
 }
 
 test "the colder sleeper is at the colder end, and the whole blanket is in view" (
-  length: Some,
-  steps: List<(Side, Angle, Shape, Some)>,
+  length: SomeFeet,
+  steps: Tosses,
 ) {
-  var blanket = Blanket(length)
-  for (side, degrees, shape, feet) in steps {
-    blanket.kick(side, degrees)
-    blanket.draw(side, shape, feet)
-  }
-
+  blanket = tossed(length, steps)
   var lead = blanket.left.feet() - blanket.right.feet()
   if has_crept_past(blanket) { lead = -lead }
   picture = read_picture(blanket)
@@ -148,10 +132,7 @@ test "the colder sleeper is at the colder end, and the whole blanket is in view"
   }
 }
 
-fn picture_of(feet: Int, turns: Str) -> Picture {
-  parsed = script.parse("sleepers Mabel and Arthur\nblanket {feet}\n{turns}")
-  read_picture(night.perform(parsed).blanket)
-}
+fn picture_of(feet: Int, turns: Str) -> Picture { read_picture(record_of(feet, turns).blanket) }
 
 // The figures' labels, from the left of the picture to its right.
 fn Picture.line_up(self) -> List<Text> {
@@ -164,15 +145,15 @@ const frozen = "cold sleeper, with a corner"
 
 test "a rosette leaves each sleeper on their own side" {
   (petals, feet) = (each(6, 3, 4, 5, 8), each(40, 41))
-  rosette = "habit petal: tuck {feet}, kick left {360 / petals}\nMabel: petal {petals} times"
+  rosette = "habit petal: tuck {feet}, kick left {360 / petals}\nAnn: petal {petals} times"
   expect picture_of(petals * feet, rosette).line_up() == [wound, frozen]
-  expect picture_of(petals * feet, rosette.replace("Mabel", "Arthur")).line_up() == [frozen, wound]
+  expect picture_of(petals * feet, rosette.replace("Ann", "Bob")).line_up() == [frozen, wound]
 }
 
 test "one tuck leaves each sleeper on their own side, whichever way it points" {
   turn = "kick left {30 * each(0..12)}, tuck 40"
-  expect picture_of(40, "Mabel: {turn}").line_up() == [covered, frozen]
-  expect picture_of(40, "Arthur: {turn}").line_up() == [frozen, covered]
+  expect picture_of(40, "Ann: {turn}").line_up() == [covered, frozen]
+  expect picture_of(40, "Bob: {turn}").line_up() == [frozen, covered]
 }
 
 // The first sleeper named is drawn first.
@@ -200,7 +181,7 @@ test "after nothing but tucks and kicks, the first sleeper lies on the left" (
 }
 
 test "small tucks don't carry one sleeper past the other, even across the slack" {
-  turn = "{each("Mabel", "Arthur")}: kick left {45 * each(0..8)}, snore, tuck 2 400 times"
+  turn = "{each("Ann", "Bob")}: kick left {45 * each(0..8)}, snore, tuck 2 400 times"
   picture = picture_of(800 + each(0, 3), turn)
   expect picture.has_first_on_left() and picture.shows("", "")
 
@@ -212,21 +193,21 @@ test "small tucks don't carry one sleeper past the other, even across the slack"
 
 test "the sleepers keep their own ends until tucks have crept by half the blanket's width" {
   count = each(28, 29)
-  picture = picture_of(2 * count, "Arthur: kick left 264, tuck 2 {count} times")
+  picture = picture_of(2 * count, "Bob: kick left 264, tuck 2 {count} times")
   expect picture.line_up() == [frozen, wound]
   expect if count == 28 { picture.shows(frozen, wound) } else { picture.shows(wound, frozen) }
 }
 
 test "a sleeper who has crept clear above or below the other may keep their own end" {
-  picture = picture_of(2000, "Arthur: kick right 4, tuck 2 1000 times")
+  picture = picture_of(2000, "Bob: kick right 4, tuck 2 1000 times")
   expect picture.blanket[0].x - picture.blanket[8000].x > 1.2
   expect picture.has_first_on_left() and picture.shows(frozen, wound)
 }
 
 test "when one end is directly above the other, each sleeper stays at their own" {
   turn = "kick {each("left", "right")} 90, roll 10"
-  expect picture_of(10, "Mabel: {turn}").shows(covered, frozen)
-  expect picture_of(10, "Arthur: {turn}").shows(frozen, covered)
+  expect picture_of(10, "Ann: {turn}").shows(covered, frozen)
+  expect picture_of(10, "Bob: {turn}").shows(frozen, covered)
 }
 
 // Ways to end up where one began, with N for any number of feet.
@@ -243,7 +224,7 @@ test "however the ends come back to one spot, the first sleeper lies on the left
 ) {
   var turns = "", length = 0
   for (side, degrees, outing, feet) in outings {
-    name = if side == :left { "Mabel" } else { "Arthur" }
+    name = if side == :left { "Ann" } else { "Bob" }
     turns.add("{name}: kick left {degrees}, {outing.words.replace("N", "{feet}")}\n")
     length += outing.words.count("N") * feet
     picture = picture_of(length, turns)
@@ -253,18 +234,18 @@ test "however the ends come back to one spot, the first sleeper lies on the left
 
 test "ends that meet away from home, or as nearly as whole feet allow, are at one spot" {
   (feet, turns) = each(
-    (80, "Mabel: kick right 45, roll 20, kick right 90, roll 20\nArthur: mirror"),
-    (257, "Mabel: kick left 90, roll 157 left 180, kick left 90, roll 100"),
-    (257, "Mabel: kick right 90, roll 157 left 180, kick left 90, roll 100"),
+    (80, "Ann: kick right 45, roll 20, kick right 90, roll 20\nBob: mirror"),
+    (257, "Ann: kick left 90, roll 157 left 180, kick left 90, roll 100"),
+    (257, "Ann: kick right 90, roll 157 left 180, kick left 90, roll 100"),
   )
   expect picture_of(feet, turns).has_first_on_left()
 }
 
 test "sleepers who have rolled past each other stay at their own ends" (
   side: Side,
-  feet: Some,
+  feet: SomeFeet,
   degrees: Angle,
-  petal: Some?,
+  petal: SomeFeet?,
 ) {
   var blanket = Blanket(feet + (petal else 0))
   blanket.kick(side, 180)

@@ -1,11 +1,9 @@
+import ./samples { script_of }
 import ./script
 
-// The first turn is on line 3.
-const bed = "sleepers Ann and Bob\nblanket 100\n"
-
-// The movements of each turn that's taken.
+// The movements of each turn that's taken. The `turns` begin on line 3.
 fn taken(turns: Str) -> List<List<Movement>> {
-  script.parse(bed + turns).turns.map(turn => copy turn.movements.value)
+  script_of(100, turns).turns.map(turn => copy turn.movements.value)
 }
 
 test "a mirror stands for the other's latest turn, wherever it comes" {
@@ -44,7 +42,7 @@ test "a mirror may differ from round to round" {
 }
 
 test "each round takes the repeat's turns in order, with a mirror or without" {
-  turns = script.parse("{bed}repeat 3\nAnn: snore\nBob: mirror\nend").turns
+  turns = script_of(100, "repeat 3\nAnn: snore\nBob: mirror\nend").turns
   expect turns.map(turn => turn.line) == [4, 5, 4, 5, 4, 5]
 }
 
@@ -55,7 +53,7 @@ test "a mirror with nothing to copy is blamed on its turn, and before any later 
     "repeat 2\nAnn: mirror\nBob: snore\nend",
   )
   rest = each("", "\nBob: juggle")
-  expect script.parse(bed + turns + rest) fails Mistake { line: 4, complaint: nothing_to_mirror }
+  expect script_of(100, turns + rest) fails Mistake { line: 4, complaint: nothing_to_mirror }
 }
 
 test "a habit with a mirror is no mistake until it's used" {
