@@ -75,7 +75,8 @@ fn refuse_script_name(name: Str) -> u8 {
   io.report(2, "blanket: {system.unquoted_line(complaint)}")
 }
 
-fn main() -> u8 {
+// This is pub so that command.tests can run it.
+pub fn main() -> u8 {
   options = cli.read<Options>("blanket") catch e { return cli.report(e) }
   if options.out?.text() is some(name) and name.lower_ascii().ends_with(".night") {
     return refuse_script_name(name)
