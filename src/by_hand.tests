@@ -30,11 +30,11 @@ fn swapped(words: Str) -> Text {
 }
 
 // The movements that some words stand for, given those of the other's latest turn.
-fn spelled(words: Str, latest: [Text]) -> List<Text> {
+fn copied_words(words: Str, latest: [Text]) -> List<Text> {
   words.split_text(", ").flat_map(word => match word {
     "mirror" => latest.map(swapped)
-    "mirror 2 times" => spelled("mirror, mirror", latest)
-    "retort" => spelled(retort, latest)
+    "mirror 2 times" => copied_words("mirror, mirror", latest)
+    "retort" => copied_words(retort, latest)
     else => ["{word}"]
   })
 }
@@ -50,7 +50,7 @@ fn copy_out(night: [Taken]) -> Copied {
   for Taken { line, side, words } in night {
     other = copy latest[1 - Int(side)]
     is_mirror = words.contains("mirror") or words.contains("retort")
-    movements = spelled(words, other)
+    movements = copied_words(words, other)
     size = movements.sum(movement => if movement == "mutter \"no\"" { 2 } else { 1 })
     if (is_mirror and other.is_empty()) or size > 10_000 { return :fault(line) }
     turns.push("{side.name}: {movements.join(", ")}")

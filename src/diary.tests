@@ -1,6 +1,6 @@
 import server/scenarios { CommandResult, run_command }
 import ./command { frost, tug, with_tool }
-import ./foot_by_foot { Length, Pace, Turns, written }
+import ./foot_by_foot { ModelLength, ModelPace, ModelTurns, model_script }
 import ./samples { source_of }
 import ./time_of_night { dawn }
 
@@ -214,15 +214,15 @@ test "a name that reads from right to left has its mark, as on the poster" {
 }
 
 test "the diary matches a model that moves a foot at a time" (
-  length: Length,
-  pace: Pace,
-  turns: Turns,
+  length: ModelLength,
+  pace: ModelPace,
+  turns: ModelTurns,
   earlier: Minute,
 ) {
   // The model is also asked on each side of the minute at which the last turn begins.
   last = max(turns.size - 1, 1) * pace
   for minute in [dawn, earlier, last - 1, last] {
-    expect print(written(length, pace, turns), minute)
+    expect print(model_script(length, pace, turns), minute)
       == foot_by_foot.tell(length, pace, turns, minute).diary
   }
 }

@@ -12,9 +12,9 @@ pub table Act | text: Str       | noun: Str | feet: Int {
 }
 
 pub type Acts = List<Act> where 1 <= it.size <= 4
-pub type Turns = List<(Side, Acts)> where it.size <= 12
-pub type Length = Int where 1 <= it <= 40
-pub type Pace = Int where 1 <= it <= 40
+pub type ModelTurns = List<(Side, Acts)> where it.size <= 12
+pub type ModelLength = Int where 1 <= it <= 40
+pub type ModelPace = Int where 1 <= it <= 40
 
 // One foot of a drawing. `flourish` tells its flourish from all the others.
 data Foot { flourish: Int, noun: Text }
@@ -40,7 +40,7 @@ fn model_time(minute: Int) -> Text {
 const names: List<Text> = ["Ann", "Bob the Human Cannonball"]
 
 // The first turn is on line 4.
-pub fn written(length: Length, pace: Pace, turns: [(Side, Acts)]) -> Script {
+pub fn model_script(length: ModelLength, pace: ModelPace, turns: [(Side, Acts)]) -> Script {
   var source = "sleepers {names[0]} and {names[1]}\nblanket {length}\npace {pace}\n"
   for (side, acts) in turns {
     source.add("{names[Int(side)]}: {acts.map(act => act.text).join(", ")}\n")
@@ -61,7 +61,7 @@ pub data Told {
   is_fair: Bool,
 }
 
-pub fn tell(length: Length, pace: Pace, turns: Turns, minute: Int) -> Told {
+pub fn tell(length: ModelLength, pace: ModelPace, turns: ModelTurns, minute: Int) -> Told {
   var piles = [List<Foot>(), List<Foot>()], slack: Int = length
   var diary = "", thefts = List<Text>(), peaks: List<Peak?> = [none, none]
   var shares = "{names[0]}, 0 ft. {names[1]}, 0 ft. Slack, {length} ft."

@@ -1,4 +1,4 @@
-import ./foot_by_foot { Length, Pace, Turns, written }
+import ./foot_by_foot { ModelLength, ModelPace, ModelTurns, model_script }
 import ./page { found, printed_lines }
 import ./poster
 import ./samples { script_of }
@@ -10,12 +10,12 @@ fn picture(svg: Str) -> Text {
 }
 
 test "each frame shows what --at would, for the finest hour that the model finds" (
-  length: Length,
-  pace: Pace,
-  turns: Turns,
+  length: ModelLength,
+  pace: ModelPace,
+  turns: ModelTurns,
   earlier: Minute,
 ) {
-  parsed = written(length, pace, turns)
+  parsed = model_script(length, pace, turns)
   for minute in [dawn, earlier] {
     peaks = foot_by_foot.tell(length, pace, turns, minute).peaks.filter_map(peak => peak)
     shown = poster.print(parsed, minute, has_frames: true).split_text(`-frame">`).list()[1..]

@@ -1,4 +1,4 @@
-fn written(text: Str) -> List<Movement> {
+fn movements_in(text: Str) -> List<Movement> {
   var line = Line(1, text)
   read_routine(edit line, Habits()).written_out([])
 }
@@ -15,7 +15,7 @@ test "a mirror swaps left and right, and nothing else" {
     "snore",
     "mutter \"oh no\"",
   )
-  (left, right) = (written(text), written(text.replace("left", "right")))
+  (left, right) = (movements_in(text), movements_in(text.replace("left", "right")))
   expect left.map(movement => movement.mirrored()) == right
   expect right.map(movement => movement.mirrored()) == left
 }

@@ -1,5 +1,5 @@
 import ./flourish { Side }
-import ./foot_by_foot { Length, Pace, Turns, written }
+import ./foot_by_foot { ModelLength, ModelPace, ModelTurns, model_script }
 import ./page { found, printed_lines }
 import ./samples { script_of }
 
@@ -29,7 +29,7 @@ test "goodnight is abridged to go" {
   expect remark.map(each => each.shape) == [:letter(:g), :letter(:o)]
 }
 
-table Phrase  | text: Str {
+table Snippet | text: Str {
   left_coil   | "Ann: coil right 85"
   left_habit  | "Ann: fuss 3 times"
   left_word   | "Ann: mutter \"i o\""
@@ -40,8 +40,8 @@ table Phrase  | text: Str {
   all_night   | "until morning\nAnn: fuss\nBob: roll 3\nend"
 }
 
-test "any script ends in a poster or a mistake" (phrases: List<Phrase>, length: u8) {
-  lines = phrases.map(phrase => phrase.text).join("\n")
+test "any script ends in a poster or a mistake" (snippets: List<Snippet>, length: u8) {
+  lines = snippets.map(snippet => snippet.text).join("\n")
   parsed = script_of(length, "habit fuss: tuck 9, kick left 50\n{lines}") catch mistake {
     expect length == 0 or mistake.complaint.starts_with("Morning comes first")
     return
@@ -58,14 +58,14 @@ fn thefts_printed(svg: Str) -> Text {
 }
 
 test "the small print matches a model that moves a foot at a time" (
-  length: Length,
-  pace: Pace,
-  turns: Turns,
+  length: ModelLength,
+  pace: ModelPace,
+  turns: ModelTurns,
   earlier: Minute,
 ) {
   for minute in [dawn, earlier] {
     told = foot_by_foot.tell(length, pace, turns, minute)
-    svg = print(written(length, pace, turns), minute)
+    svg = print(model_script(length, pace, turns), minute)
     expect thefts_printed(svg)
       == if told.thefts.is_empty() { "None." } else { told.thefts.join(" ") }
     expect svg.contains(">{told.last_line}<")
@@ -109,7 +109,7 @@ type Pick = Int where 0 <= it <= 100
 type Run = Int where 1 <= it <= 100
 
 // The longest name has 100 characters, and those that are left out here would end it.
-fn spelled(first: Char, runs: Runs) -> Text {
+fn name_from(first: Char, runs: Runs) -> Text {
   ascii =
     List.filled_by(95, at => Char(u8(32 + at))).filter(char => char is not '"' | '#' | ',' | ':')
   chars = ascii + "ÉÆæШш—眠💤’\u{301}".char_list()
@@ -120,7 +120,7 @@ fn spelled(first: Char, runs: Runs) -> Text {
 
 test "no character is wider than the room that's left for it" {
   runs: Runs = [(each(0..=100), 100)]
-  expect_clear_print(feud(spelled('T', runs), spelled('X', runs), spelled('Y', runs)))
+  expect_clear_print(feud(name_from('T', runs), name_from('X', runs), name_from('Y', runs)))
 }
 
 test "whatever the names and the title, the print is clear and complete" (
@@ -128,8 +128,8 @@ test "whatever the names and the title, the print is clear and complete" (
   left: Runs,
   right: Runs,
 ) {
-  (ann, bob) = (spelled('X', left), spelled('Y', right))
-  svg = feud(spelled('T', title), ann, bob)
+  (ann, bob) = (name_from('X', left), name_from('Y', right))
+  svg = feud(name_from('T', title), ann, bob)
   expect_clear_print(svg)
 
   word = "{bob} took 400 ft from {ann}: the letters O, D, N, I, G, H and T."
@@ -181,22 +181,22 @@ fn timeless(svg: Str) -> Text {
 }
 
 test "a moment shows what the script would leave if its turns stopped there" (
-  length: Length,
-  pace: Pace,
-  turns: Turns,
+  length: ModelLength,
+  pace: ModelPace,
+  turns: ModelTurns,
   last: Last,
   delay: u8,
 ) {
   minute = last * pace + Int(delay) % pace
-  stopped = written(length, pace, turns.first_items(last + 1))
-  expect timeless(print(written(length, pace, turns), minute)) == timeless(print(stopped))
+  stopped = model_script(length, pace, turns.first_items(last + 1))
+  expect timeless(print(model_script(length, pace, turns), minute)) == timeless(print(stopped))
 }
 
 test "whatever the names, a caption is complete, and fits between its bedposts" (
   left: Runs,
   right: Runs,
 ) {
-  (ann, bob) = (spelled('X', left), spelled('Y', right))
+  (ann, bob) = (name_from('X', left), name_from('Y', right))
   svg = feud("T", ann, bob, has_frames: true)
   expect_clear_print(svg)
   for (id, words, middle) in [
@@ -210,13 +210,13 @@ test "whatever the names, a caption is complete, and fits between its bedposts" 
 }
 
 test "every poster opens 1,000 pixels wide, and as long as its paper" (
-  length: Length,
-  pace: Pace,
-  turns: Turns,
+  length: ModelLength,
+  pace: ModelPace,
+  turns: ModelTurns,
   minute: Minute,
   has_frames: Bool,
 ) {
-  svg = print(written(length, pace, turns), minute, has_frames)
+  svg = print(model_script(length, pace, turns), minute, has_frames)
   (root, height) = (svg.cut('>').0, found(svg, `<rect width="1000" height="`, `"`)[0])
   expect found(root, ` width="`, `"`) == ["1000"] and found(root, ` height="`, `"`) == [height]
   expect found(root, ` viewBox="`, `"`) == ["0 0 1000 {height}"]

@@ -26,14 +26,14 @@ fn balanced(steps: Steps) -> List<Step> {
 
 // The first of the lines is line 4.
 fn night(pace: Pace, lines: [Step]) -> Text {
-  written = lines.map(step => match step {
+  texts = lines.map(step => match step {
     :turn => "A: snore"
     :repeat(count) => "repeat {count}"
     :until_morning => "until morning"
     :end => "end"
   })
 
-  "sleepers A and B\nblanket 1\npace {pace}\n{written.join("\n")}"
+  "sleepers A and B\nblanket 1\npace {pace}\n{texts.join("\n")}"
 }
 
 test "a faster pace is advised just when it would help" (pace: Pace, steps: Steps) {

@@ -131,8 +131,8 @@ test "habits match a model that writes each one out in full" (habits: Repertoire
   var model: List<List<Movement>> = [[:kick(1)], [:write(:n, :o), :write(:o, :n)]]
   for items in habits {
     picks = items.map(((pick, count)) => (Int(pick) % model.size, count.times))
-    written = picks.map(((at, times)) => "h{at} {times} times").join(", ")
-    source.add("habit h{model.size}: {written}\n")
+    body = picks.map(((at, times)) => "h{at} {times} times").join(", ")
+    source.add("habit h{model.size}: {body}\n")
     if picks.sum(((at, times)) => model[at].size * times) > 10_000 {
       expect_mistake(source, model.size + 3, "doctor forbids")
       return
