@@ -1,9 +1,9 @@
-// Tells the night in plain text, a turn at a time, in the small print's words.
+// Tells the night in plain text, a turn at a time, in the same words as the poster.
 import ./flourish { Side }
 import ./night { Entry, Record }
 import ./script { Script, Sleepers }
-import ./small_print { finest_share, in_feet, printed_name, reckoning, report, standings }
 import ./time_of_night { Minute, clock_time }
+import ./wording { finest_share, in_feet, printed_name, reckoning, report, standings }
 
 fn turn_line(entry: Entry, sleepers: Sleepers) -> Text {
   turn = entry.turn

@@ -3,10 +3,11 @@ import markup
 import ./flourish { Side }
 import ./ink
 import ./night { Record }
+import ./passage { Passage }
 import ./script { Script }
-import ./small_print { Passage, finest_share }
 import ./stage { Venue }
 import ./time_of_night { Minute }
+import ./wording { finest_share }
 
 const spacing = 452  // from the middle of one frame to the middle of the other
 
@@ -49,14 +50,14 @@ pub fn draw(script: Script, record: Record, top: Int) -> Passage? {
   frames = Side.all.filter_map(side => {
     finest = try record.finest_hour(side)
     words = finest_share(finest, script.sleepers, side)
-    caption = small_print.rows(words, caption_width / caption_size)
+    caption = passage.rows(words, caption_width / caption_size)
     Frame { side, minute: finest.minute, caption }
   })
 
   most_rows = try frames.map(frame => frame.caption.size).max()
   baseline = top + 16 + most_rows * row_height
   var svg =
-    small_print.heading(if frames.size == 1 { "A FINEST HOUR" } else { "THEIR FINEST HOURS" }, top)
+    passage.heading(if frames.size == 1 { "A FINEST HOUR" } else { "THEIR FINEST HOURS" }, top)
   for at, frame in frames {
     svg.add(frame.draw(script, 500 - (frames.size - 1) * spacing / 2 + at * spacing, baseline))
   }

@@ -31,8 +31,8 @@ test "each frame shows what --at would, for the finest hour that the model finds
 // Where each caption is centred, and its words.
 fn captions(turns: Str) -> List<(F64, Text)> {
   parsed = script_of(2000, turns)
-  passage = draw(parsed, night.perform(parsed), 0) else return []
-  printed_lines(passage.svg.text())[1..]
+  drawn = draw(parsed, night.perform(parsed), 0) else return []
+  printed_lines(drawn.svg.text())[1..]
     .map(row => (((row.left + row.right) / 2.0).round(), row.text))
 }
 
