@@ -92,11 +92,20 @@ fn Bill.new(blanket: Blanket, sleepers: Sleepers) -> Bill {
   }
 }
 
+// The bill ends with its largest capitals, which stand here.
+pub const last_baseline = 1448
+
 pub fn draw(blanket: Blanket, sleepers: Sleepers) -> Html {
   bill = Bill(blanket, sleepers)
   title = Placing { baseline: 1138.0, size: 48.0, room: 840.0, finish: :scarlet }
   upper = Placing { baseline: 1274.0, size: 76.0, room: 840.0, finish: :midnight }
-  lower = Placing { baseline: 1448.0, size: 150.0, room: 850.0, finish: bill.top.finish }
+  lower = Placing {
+    baseline: F64(last_baseline),
+    size: 150.0,
+    room: 850.0,
+    finish: bill.top.finish,
+  }
+
   """
     <g>
     <desc>{bill.opening} {bill.title} {bill.bridge} {bill.top.upper} {bill.top.lower}</desc>

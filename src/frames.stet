@@ -9,16 +9,24 @@ import ./stage { Venue }
 import ./time_of_night { Minute }
 import ./wording { finest_share }
 
-const spacing = 452  // from the middle of one frame to the middle of the other
+// A length on the stage, as it comes out in a frame.
+fn shrunk(length: Int) -> Int {
+  (F64(length) * stage.frame_scale).ceil().to_int() else panic("a stage's lengths are small")
+}
 
-// A caption's last row stands between the tops of the bedposts.
-const caption_width = 390.0
+const frame_gap = 16
+const spacing = shrunk(stage.bed_width) + frame_gap  // from the middle of one frame to the other's
+
+// A caption's last row stands between the tops of the bedposts, and clear of each.
+const caption_margin = 7
+const caption_width = F64(shrunk(stage.between_posts) - 2 * caption_margin)
 const caption_size = 18.0
 const row_height = 22
+const heading_gap = 16  // from the heading's baseline to the top of the captions
 
 // From a caption's last baseline to the top of the canopy, and to the foot of the bedposts.
 const canopy_drop = 10
-const frame_height = 364
+const frame_height = canopy_drop + shrunk(stage.bed_foot - stage.canopy_top)
 
 data Frame { side: Side, minute: Minute, caption: List<Text> }
 
@@ -34,10 +42,11 @@ fn Frame.draw(self, script: Script, x: Int, baseline: Int) -> Html {
   // The night is performed again, just as --at would have it.
   blanket = night.perform(script, @minute).blanket
   venue: Venue = if @side == :left { :left_frame } else { :right_frame }
+  to_origin = "translate({-stage.bed_centre} {-stage.canopy_top})"
   """
     <g id="{venue.id_prefix}frame">
     <g fill="{ink.black}">{rows}</g>
-    <g transform="translate({x} {baseline + canopy_drop}) scale({venue.scale}) translate(-500 -336)">
+    <g transform="translate({x} {baseline + canopy_drop}) scale({venue.scale}) {to_origin}">
     {stage.draw(blanket, @minute, venue)}
     </g>
     </g>
@@ -55,11 +64,12 @@ pub fn draw(script: Script, record: Record, top: Int) -> Passage? {
   })
 
   most_rows = try frames.map(frame => frame.caption.size).max()
-  baseline = top + 16 + most_rows * row_height
+  baseline = top + heading_gap + most_rows * row_height
   var svg =
     passage.heading(if frames.size == 1 { "A FINEST HOUR" } else { "THEIR FINEST HOURS" }, top)
   for at, frame in frames {
-    svg.add(frame.draw(script, 500 - (frames.size - 1) * spacing / 2 + at * spacing, baseline))
+    x = ink.centre - (frames.size - 1) * spacing / 2 + at * spacing
+    svg.add(frame.draw(script, x, baseline))
   }
 
   Passage { svg, bottom: baseline + frame_height }

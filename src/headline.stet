@@ -57,15 +57,16 @@ pub fn set(words: Str, placing: Placing) -> Html {
   for position, letter in letters {
     half = F64(letter.width) / 2.0
     along = (left + half) * scale
-    (x, drop, tilt) = if placing.arch is some(radius) {
+    (across, drop, tilt) = if placing.arch is some(radius) {
       angle = along / radius
       (radius * angle.sin(), radius * (1.0 - angle.cos()), angle.to_degrees())
     } else {
       (along, 0.0, 0.0)
     }
 
+    (x, y) = (F64(ink.centre) + across, placing.baseline + drop)
     placed.push("""
-      <g transform="translate({(500.0 + x).to_fixed(1)} {(placing.baseline + drop).to_fixed(1)})
+      <g transform="translate({x.to_fixed(1)} {y.to_fixed(1)})
         rotate({tilt.to_fixed(2)}) scale({scale.to_fixed(3)} {placing.size / 100.0})
         translate({-half} -100)">
       {inked(letter, placing.finish, position)}

@@ -1,5 +1,8 @@
-// The printer's inks, and his one plain typeface.
+// The printer's paper and inks, and his one plain typeface.
 import markup
+
+pub const poster_width = 1000
+pub const centre = poster_width / 2
 
 pub const paper = "#f3e6c6"
 pub const cream = "#fff6de"
@@ -36,7 +39,7 @@ pub fn width(text: Str, spacing: F64 = 0.0) -> F64 {
 pub fn plain_line(text: Str, y: F64, size: F64, room: F64, colour: Str = black) -> Html {
   fitted = min(size, room / width(text, spacing: 0.14))
   """
-    <text x="500" y="{y}" font-size="{fitted.to_fixed(2)}" font-weight="bold" fill="{colour}"
+    <text x="{centre}" y="{y}" font-size="{fitted.to_fixed(2)}" font-weight="bold" fill="{colour}"
       letter-spacing=".14em" text-anchor="middle">{text}</text>
 
     """

@@ -30,11 +30,11 @@ fn column(thefts: [Theft], sleepers: Sleepers, x: Int, top: Int) -> Passage {
 pub fn draw(record: Record, sleepers: Sleepers, top: Int) -> Passage {
   var list: Html = "", bottom = top + 10 + row_height
   if record.thefts.is_empty() {
-    list = "<text x='500' y='{bottom}' text-anchor='middle'>None.</text>"
+    list = "<text x='{ink.centre}' y='{bottom}' text-anchor='middle'>None.</text>"
   } else {
     columns = record.thefts.chunks(record.thefts.size.ceil_div(2)).list()
     for at, thefts in columns {
-      x = 500 - columns.size * column_width / 2 + at * column_width
+      x = ink.centre - columns.size * column_width / 2 + at * column_width
       drawn = column(thefts, sleepers, x, top + 10)
       list.add(drawn.svg)
       bottom = max(bottom, drawn.bottom)

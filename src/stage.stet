@@ -11,9 +11,19 @@ import ./places
 import ./stripes
 import ./time_of_night { Minute, dawn }
 
+// The bed's measurements, in the poster's units. The frames are placed by them too.
+const left_post = 72
+const right_post = 928
+const post_width = 32
+pub const bed_centre = (left_post + right_post) / 2
+pub const bed_width = right_post - left_post + post_width
+pub const between_posts = right_post - left_post - post_width
+pub const canopy_top = 336
+pub const bed_foot = 1057
+
 // The part of the bed that's clear of its canopy, its posts and the sun or moon.
 const room: Point = vec2(780.0, 550.0)
-const middle: Point = vec2(500.0, 687.0)
+const middle: Point = vec2(F64(bed_centre), 687.0)
 
 // `scale` is the poster's units to a foot, and `focus` is the point that's put in the middle.
 data Camera { scale: F64, focus: Point }
@@ -89,13 +99,14 @@ fn canopy() -> Html {
 
 fn bedpost(x: Int) -> Html {
   twists = List.filled_by(21, twist => "M-11 {362 + 32 * twist}l22-16v16l-22 16Z").join("")
+  (edge, ball) = (-post_width / 2, bed_foot - 11)
   """
     <g transform="translate({x} 0)" fill="{gold}">
     <rect x="-11" y="340" width="22" height="690"/>
     <path d="{twists}" fill="{red}" stroke-width="1.2"/>
     <path d="M-6 332C-24 318-8 308 0 292C8 308 24 318 6 332Z"/>
-    <rect x="-16" y="331" width="32" height="19" rx="4"/>
-    <circle cy="1046" r="11"/><rect x="-16" y="1016" width="32" height="21" rx="4"/>
+    <rect x="{edge}" y="331" width="{post_width}" height="19" rx="4"/>
+    <circle cy="{ball}" r="11"/><rect x="{edge}" y="1016" width="{post_width}" height="21" rx="4"/>
     </g>
     """
 }
@@ -113,12 +124,14 @@ fn pose(blanket: Blanket, side: Side, is_wound: Bool) -> (Mood, Cover) {
 const sleeper_feet = 29.0
 const smallest_sleeper = 130.0
 
+pub const frame_scale = 0.49
+
 // Where a stage stands on the poster, and how large. Each needs its own ids, or its blanket would
 // cast another's shadow.
 pub table Venue | id_prefix: Literal | scale: F64 {
   main_stage    | ""                 | 1.0
-  left_frame    | "left-"            | 0.49
-  right_frame   | "right-"           | 0.49
+  left_frame    | "left-"            | frame_scale
+  right_frame   | "right-"           | frame_scale
 }
 
 pub fn draw(blanket: Blanket, minute: Minute, venue: Venue = :main_stage) -> Html {
@@ -146,9 +159,9 @@ pub fn draw(blanket: Blanket, minute: Minute, venue: Venue = :main_stage) -> Htm
     {camera.frame(scene)}
     <g stroke="{black}" stroke-width="2.5" stroke-linejoin="round">
     {canopy()}
-    <path d="M76 336H924v11H76ZM76 1020H924v13H76Z" fill="{gold}"/>
-    {bedpost(72)}
-    {bedpost(928)}
+    <path d="M76 {canopy_top}H924v11H76ZM76 1020H924v13H76Z" fill="{gold}"/>
+    {bedpost(left_post)}
+    {bedpost(right_post)}
     </g>
     """
 }
