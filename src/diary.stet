@@ -3,7 +3,7 @@ import ./flourish { Side }
 import ./night { Entry, Record }
 import ./script { Script, Sleepers }
 import ./time_of_night { Minute, clock_time }
-import ./wording { finest_share, in_feet, printed_name, reckoning, report, standings }
+import ./wording { finest_share, in_feet, printed_name, reckoning, standings, theft_report }
 
 fn turn_line(entry: Entry, sleepers: Sleepers) -> Text {
   turn = entry.turn
@@ -26,9 +26,7 @@ pub fn print(script: Script, minute: Minute) -> Text uses nothing {
   var lines = List<Text>()
   for entry in record.entries {
     lines.push(turn_line(entry, script.sleepers))
-    if record.thefts.first_where(theft => theft.minute == entry.minute) is some(theft) {
-      lines.push("  {report(theft, script.sleepers)}")
-    }
+    if theft_report(entry, script.sleepers) is some(report) { lines.push("  {report}") }
   }
 
   for side in Side.all { lines.push(finest_line(record, script.sleepers, side)) }

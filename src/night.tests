@@ -1,20 +1,27 @@
 import ./samples { record_of }
 
-fn thefts(turns: Str) -> List<Theft> { record_of(100, turns).thefts }
+// The entries that have a theft.
+fn robberies(turns: Str) -> List<Entry> {
+  record_of(100, turns).entries.filter(entry => entry.theft is not none)
+}
+
+fn thefts(turns: Str) -> List<Theft> { robberies(turns).filter_map(entry => entry.theft) }
 
 test "using up the slack is no theft" { expect thefts("Ann: tuck 60\nBob: tuck 40").is_empty() }
 
 test "a turn's takings are one theft, newest flourish first" {
   goods = Goods { whole: [:roll(0, 5), :tuck], part: :coil(:left) }
-  expect thefts("Bob: coil left 50, tuck 10, roll 5\nAnn: snore\nAnn: tuck 20 3 times")
-    == [Theft { minute: 20, thief: :left, feet: 25, goods }]
+  [entry] = robberies("Bob: coil left 50, tuck 10, roll 5\nAnn: snore\nAnn: tuck 20 3 times")
+    else panic("there's one theft")
+  expect entry.minute == 20 and entry.turn.side == :left
+  expect entry.theft == Theft { feet: 25, goods }
 }
 
 test "what's stolen can be stolen back" {
-  night = thefts("Ann: tuck 100\nuntil morning\nBob: tuck 7\nAnn: tuck 7\nend")
-  expect night.size == 47 and night.all(theft => theft.feet == 7)
-  expect night[46]
-    == Theft { minute: 470, thief: :right, feet: 7, goods: Goods { whole: [:tuck], part: none } }
+  night = robberies("Ann: tuck 100\nuntil morning\nBob: tuck 7\nAnn: tuck 7\nend")
+  expect night.size == 47 and night.all(entry => entry.theft?.feet == 7)
+  expect night[46].minute == 470 and night[46].turn.side == :right
+  expect night[46].theft == Theft { feet: 7, goods: Goods { whole: [:tuck], part: none } }
 }
 
 test "nothing is taken from a sleeper who has nothing" {
@@ -32,10 +39,10 @@ test "a theft counts coils as they were made, even if they form one spiral" {
 }
 
 test "a turn counts, whole, from the minute that it begins" {
-  (minute, feet, robberies): (Minute, Int, Int) = each((0, 0, 0), (9, 0, 0), (10, 50, 1))
+  (minute, feet, theft_count): (Minute, Int, Int) = each((0, 0, 0), (9, 0, 0), (10, 50, 1))
   record = record_of(100, "Ann: roll 60\nBob: roll 25 2 times", minute)
   expect record.blanket.left.feet() == min(60, 100 - feet) and record.blanket.right.feet() == feet
-  expect record.thefts.size == robberies
+  expect record.entries.count(entry => entry.theft is not none) == theft_count
 }
 
 test "every turn has an entry, with what it gained from the slack and by theft" {

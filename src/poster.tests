@@ -20,7 +20,8 @@ test "the fair draw is fair in its shares and in its thefts" {
   record = night.perform(parsed)
   for side in Side.all {
     expect record.blanket.drawing(side).feet() == 514
-    expect record.thefts.filter(theft => theft.thief == side).sum(theft => theft.feet) == 240
+    own = record.entries.filter(entry => entry.turn.side == side)
+    expect own.sum(entry => entry.theft?.feet else 0) == 240
   }
 }
 

@@ -1,23 +1,25 @@
 // Draws the night's thefts in columns, without comment.
 import markup
 import ./ink
-import ./night { Record, Theft }
+import ./night { Record }
 import ./passage { Passage, heading, rows }
 import ./script { Sleepers }
 import ./time_of_night { clock_time }
-import ./wording { reckoning, report }
+import ./wording { reckoning, theft_report }
 
 const row_height = 16
 const type_size = 12.5
 const column_width = 430
 const indent = 76  // from a column's edge to its reports, past the times
 
-fn column(thefts: [Theft], sleepers: Sleepers, x: Int, top: Int) -> Passage {
+// A theft as it's printed.
+data Notice { time: Text, report: Text }
+
+fn column(notices: [Notice], x: Int, top: Int) -> Passage {
   var svg: Html = "", y = top
-  for theft in thefts {
-    time = clock_time(theft.minute)
+  for Notice { time, report } in notices {
     svg.add("<text x='{x + indent - 10}' y='{y + row_height}' text-anchor='end'>{time}</text>")
-    for row in rows(report(theft, sleepers), F64(column_width - indent) / type_size) {
+    for row in rows(report, F64(column_width - indent) / type_size) {
       y += row_height
       svg.add("<text x='{x + indent}' y='{y}'>{row}</text>\n")
     }
@@ -28,14 +30,19 @@ fn column(thefts: [Theft], sleepers: Sleepers, x: Int, top: Int) -> Passage {
 
 // No theft is left out, so this takes as much of the poster below `top` as it needs.
 pub fn draw(record: Record, sleepers: Sleepers, top: Int) -> Passage {
+  notices = record.entries.filter_map(entry => {
+    report = try theft_report(entry, sleepers)
+    Notice { time: clock_time(entry.minute), report }
+  })
+
   var list: Html = "", bottom = top + 10 + row_height
-  if record.thefts.is_empty() {
+  if notices.is_empty() {
     list = "<text x='{ink.centre}' y='{bottom}' text-anchor='middle'>None.</text>"
   } else {
-    columns = record.thefts.chunks(record.thefts.size.ceil_div(2)).list()
-    for at, thefts in columns {
+    columns = notices.chunks(notices.size.ceil_div(2)).list()
+    for at, half in columns {
       x = ink.centre - columns.size * column_width / 2 + at * column_width
-      drawn = column(thefts, sleepers, x, top + 10)
+      drawn = column(half, x, top + 10)
       list.add(drawn.svg)
       bottom = max(bottom, drawn.bottom)
     }

@@ -1,7 +1,7 @@
 // The plain sentences that the small print, the frames and the diary share.
 import ./blanket { Shares }
 import ./flourish { Shape, Side }
-import ./night { Entry, Goods, Record, Theft }
+import ./night { Entry, Goods, Record }
 import ./script { Sleepers }
 import ./time_of_night { clock_time, dawn }
 
@@ -56,9 +56,11 @@ pub fn printed_name(sleepers: Sleepers, side: Side) -> Text {
   if name.chars.any(is_right_to_left) { "{name}\u{200e}" } else { name }
 }
 
-pub fn report(theft: Theft, sleepers: Sleepers) -> Text {
-  (thief, victim) =
-    (printed_name(sleepers, theft.thief), printed_name(sleepers, theft.thief.other()))
+// There's nothing to report of a turn that stole nothing.
+pub fn theft_report(entry: Entry, sleepers: Sleepers) -> Text? {
+  theft = try entry.theft
+  thief = printed_name(sleepers, entry.turn.side)
+  victim = printed_name(sleepers, entry.turn.side.other())
   "{thief} took {in_feet(theft.feet)} from {victim}: {inventory(theft.goods)}."
 }
 
