@@ -25,6 +25,13 @@ Options is cli.Cli {
 
 type Form = diary | poster(has_frames: Bool)
 
+type Refusal =
+  | mistake(announcement: Text)
+  | script_name(Text)
+  | own_script(Form)
+  | wrong_time(Text)
+  | file_trouble(io.Error)
+
 // If -o has a script's name, no file is read or written.
 claim never uses files except [run]
 
@@ -34,10 +41,20 @@ claim before run(_, _, _, _) {
   }
 }
 
-// A script that comes through a pipe has no name, so it's known by what it says.
-fn holds_script(path: Path, source: [u8]) -> Bool {
-  stat = io.stat(path) else return false
-  stat.kind == :file and stat.size == source.size and io.read(path) == source
+// This is pub so that command.tests can run it.
+pub fn main() -> u8 {
+  options = cli.read<Options>("blanket") catch e { return cli.report(e) }
+  if options.out?.text() is some(name) and is_script_name(name) {
+    return refuse(:script_name(name))
+  }
+
+  var minute = dawn
+  if options.at?.text() is some(time) {
+    minute = read_time(time) else return refuse(:wrong_time(time))
+  }
+
+  form: Form = if options.diary { :diary } else { :poster(has_frames: options.finest) }
+  run(options.night?.path(), options.out?.path(), minute, form) catch e { refuse(:file_trouble(e)) }
 }
 
 fn run(night: Path?, out: Path?, minute: Minute, form: Form) -> u8 {
@@ -47,8 +64,7 @@ fn run(night: Path?, out: Path?, minute: Minute, form: Form) -> u8 {
 
   source = io.reader_or_stdin(night).read_all()
   parsed = script.parse(source) catch mistake {
-    io.print_error(ringmaster.announce(mistake, source))
-    return 1
+    return refuse(:mistake(ringmaster.announce(mistake, source)))
   }
 
   text = match form {
@@ -56,36 +72,36 @@ fn run(night: Path?, out: Path?, minute: Minute, form: Form) -> u8 {
     :poster(has_frames) => poster.print(parsed, minute, has_frames)
   }
 
-  if out is some(path) and holds_script(path, source) {
-    kind: LogLine = if form is :diary { "diary" } else { "poster" }
-    return io.report(2, "blanket: the {kind} would be pasted over its own script")
-  }
-
+  if out is some(path) and holds_script(path, source) { return refuse(:own_script(form)) }
   io.save_or_print(out, add => add(text))
   0
 }
 
-fn refuse_time(time: Str) -> u8 {
-  complaint = "--at takes a time from 10pm to 6am, such as 1.40am, and not '{time}'"
-  io.report(2, "blanket: {system.unquoted_line(complaint)}")
+// Two guards keep -o from losing a script, and each covers what the other can't. This one goes by
+// the name, so it also protects a script that isn't the one being read, as in `-o *.night`, or one
+// that a pipe has changed on its way in.
+fn is_script_name(name: Str) -> Bool { name.lower_ascii().ends_with(".night") }
+
+// This one goes by the contents, so it protects the script that's being read whatever it's called,
+// and whether it was named, reached by a link or piped in. An exact copy can't be told from it.
+fn holds_script(path: Path, source: [u8]) -> Bool {
+  stat = io.stat(path) else return false
+  stat.kind == :file and stat.size == source.size and io.read(path) == source
 }
 
-fn refuse_script_name(name: Str) -> u8 {
-  complaint = "-o won't write '{name}', since a name that ends in .night is a script's"
+// Says why on standard error, and returns the exit code.
+fn refuse(refusal: Refusal) -> u8 {
+  complaint: Text = match refusal {
+    :mistake(announcement) => {
+      io.print_error(announcement)
+      return 1
+    }
+    :script_name(name) => "-o won't write '{name}', since a name that ends in .night is a script's"
+    :own_script(:diary) => "the diary would be pasted over its own script"
+    :own_script(:poster(_)) => "the poster would be pasted over its own script"
+    :wrong_time(time) => "--at takes a time from 10pm to 6am, such as 1.40am, and not '{time}'"
+    :file_trouble(error) => "{error}"
+  }
+
   io.report(2, "blanket: {system.unquoted_line(complaint)}")
-}
-
-// This is pub so that command.tests can run it.
-pub fn main() -> u8 {
-  options = cli.read<Options>("blanket") catch e { return cli.report(e) }
-  if options.out?.text() is some(name) and name.lower_ascii().ends_with(".night") {
-    return refuse_script_name(name)
-  }
-
-  var minute = dawn
-  if options.at?.text() is some(time) { minute = read_time(time) else return refuse_time(time) }
-  form: Form = if options.diary { :diary } else { :poster(has_frames: options.finest) }
-  run(options.night?.path(), options.out?.path(), minute, form) catch e {
-    io.report(2, "blanket: {e}")
-  }
 }

@@ -43,7 +43,7 @@ test "a wrong option exits with 2, and prints no poster" with scenarios {
 
 test "a wrong time exits with 2 and is quoted, whatever the script" with scenarios {
   with_tool(() => {
-    for time in ["6.01am", "9.59 pm", "-1am", "", "half past one"] {
+    for time in ["6.01am", "9.59 pm", "-1am", "", "half past one", `{"noon`] {
       stderr = "blanket: --at takes a time from 10pm to 6am, such as 1.40am, and not '{time}'\n"
       for rest in ["good", "bad", "good -o old"] {
         expect run_command("--at '{time}' {rest}") == CommandResult { exit_code: 2, stderr }
