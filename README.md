@@ -1,13 +1,25 @@
 # The Great Blanket Act
 
-A drawing language with two sleepers for pens and one blanket for ink. You write a night's sleep, and the command writes the dawn as an SVG circus poster. Once the slack is gone, whatever one sleeper draws is pulled out of the other's drawing, newest flourish first.
+This is a drawing language with two sleepers for pens and one blanket for ink. You write a night's sleep as a short script, and the command writes the dawn as an SVG circus poster. Once the slack is gone, whatever one sleeper draws is pulled out of the other's drawing, newest flourish first.
 
-    stet build
-    tmp/main nights/icicle.night -o tmp/icicle.svg
+## Making a poster
 
-Open the poster in a browser. It opens 1,000 pixels wide and as long as it needs, and scales in proportion if a web page gives it another width. With no script named, the command reads standard input, and with no `-o` it prints. A mistake in the script gets an announcement and exit code 1. A wrong option or trouble with a file gets 2.
+Run this in the project's folder, and then open tmp/tug.svg in a browser.
 
-`-o` refuses any name that ends in `.night`, in capitals or not, even if there's no such file. It also refuses the script that's being read, or an exact copy of it, under any name. **Any other file is replaced without warning,** even a script, so give your scripts names that end in `.night`.
+```sh
+stet build
+cat > tmp/tug.night <<'END'
+sleepers Mabel and Arthur
+blanket 300 feet
+Arthur: roll 40
+Mabel: coil left 300
+END
+tmp/main tmp/tug.night -o tmp/tug.svg
+```
+
+Mabel's spiral needs the whole blanket, so she takes Arthur's 40 feet, and he is billed as THE HUMAN ICICLE. A poster opens 1,000 pixels wide and as long as it needs, and scales in proportion if a web page gives it another width.
+
+There are five longer nights to try in the same way.
 
 | Night | What happens |
 |-|-|
@@ -16,27 +28,6 @@ Open the poster in a browser. It opens 1,000 pixels wide and as long as it needs
 | [goodnight](nights/goodnight.night) | Edmund's "goodnight" is abridged to "go". |
 | [heart](nights/heart.night) | Ida draws half a heart, and Otto says only `mirror`. |
 | [loops](nights/loops.night) | A ring of somersaults, and the same 54 feet stolen all night. |
-
-## Before dawn
-
-Three options show the rest of the night. They work alone or together.
-
-    tmp/main nights/icicle.night --at 10.30pm -o tmp/rosette.svg
-    tmp/main nights/goodnight.night --finest -o tmp/goodnight.svg
-    tmp/main nights/icicle.night --diary --at 1.40am
-
-**`--at TIME`** shows the night as it stands then, under a moon. The turns that begin at or before that time count, each of them whole, though the whole script is still checked for mistakes. Write a time from 10 p.m. to 6 a.m. as `11pm`, `1.40am` or `"1:40 A.M."`. At six it's dawn.
-
-**`--finest`** adds a small framed stage below the bill for each sleeper's finest hour, the earliest turn after which their share was greatest. A sleeper who never held any has no frame. It makes no difference to the diary.
-
-**`--diary`** gives plain text in place of the poster, with a line for every turn. The third command above ends:
-
-    1.20 a.m., line 14: Arthur asked for 0 ft and got 0 ft. Mabel, 540 ft. Arthur, 330 ft. Slack, 30 ft.
-    1.40 a.m., line 15: Mabel asked for 60 ft and got 60 ft. Mabel, 600 ft. Arthur, 300 ft. Slack, 0 ft.
-      Mabel took 30 ft from Arthur: part of a tuck.
-    Finest hour: Mabel, 600 ft at 1.40 a.m.
-    Finest hour: Arthur, 330 ft at 10.00 p.m.
-    At 1.40 a.m.: Mabel, 600 ft. Arthur, 300 ft. Slack, 0 ft. In all, 900 ft, as at bedtime.
 
 ## Writing a night
 
@@ -80,54 +71,63 @@ A `habit` names some movements, and may use earlier habits. Any movement or habi
 
 The latest turn is the one most recently taken, so in a repeat it may differ from round to round. If that turn had a `mirror`, what it stood for is swapped back. Mirroring a sleeper who hasn't yet taken a turn is a mistake.
 
+## Before dawn
+
+Three options show the rest of the night. They work alone or together.
+
+    tmp/main nights/icicle.night --at 10.30pm -o tmp/rosette.svg
+    tmp/main nights/goodnight.night --finest -o tmp/goodnight.svg
+    tmp/main nights/icicle.night --diary --at 1.40am
+
+**`--at TIME`** shows the night as it stands then, under a moon. The turns that begin at or before that time count, each of them whole, though the whole script is still checked for mistakes. Write a time from 10 p.m. to 6 a.m. as `11pm`, `1.40am` or `"1:40 A.M."`. At six it's dawn.
+
+**`--finest`** adds a small framed stage below the bill for each sleeper's finest hour, which is the earliest turn, up to the time shown, after which their share was greatest. A sleeper who never held any has no frame. It makes no difference to the diary.
+
+**`--diary`** gives plain text in place of the poster, with a line for every turn. The third command above ends:
+
+    1.20 a.m., line 14: Arthur asked for 0 ft and got 0 ft. Mabel, 540 ft. Arthur, 330 ft. Slack, 30 ft.
+    1.40 a.m., line 15: Mabel asked for 60 ft and got 60 ft. Mabel, 600 ft. Arthur, 300 ft. Slack, 0 ft.
+      Mabel took 30 ft from Arthur: part of a tuck.
+    Finest hour: Mabel, 600 ft at 1.40 a.m.
+    Finest hour: Arthur, 330 ft at 10.00 p.m.
+    At 1.40 a.m.: Mabel, 600 ft. Arthur, 300 ft. Slack, 0 ft. In all, 900 ft, as at bedtime.
+
+## Files and mistakes
+
+With no script named, the command reads standard input, and with no `-o` it prints. A mistake in the script gets an announcement that names its line, and exit code 1. A wrong option or trouble with a file gets exit code 2.
+
+`-o` refuses any name that ends in `.night`, in capitals or not, even if there's no such file. It also refuses the script that's being read, or an exact copy of it, under any name. **Any other file is replaced without warning,** even a script, so give your scripts names that end in `.night`.
+
+[NOTES.md](NOTES.md) has the finer rules.
+
 ## How sure we are
 
-**Proved,** for every command:
-- If the name after `-o` ends in `.night`, no file is read or written.
-- Nothing is saved when a script is refused for a mistake, or because it would be saved over. That a save which fails leaves the old file whole is up to Stet's library.
+### What is proved
 
-**Proved,** for every script:
-- Reading it comes to an end, and so does making its poster or diary. A mistake is blamed on a line that the script has, and every turn that's taken begins before six.
+These hold for every script, at dawn or any earlier time.
 
-**Proved,** for every turn that's taken:
-- Each `mirror` stands for the mirror images of all the movements in the other sleeper's latest turn, in order. It's refused if the other hasn't yet taken a turn.
-- A mirror image swaps left and right, and asks for the same feet and degrees. A movement that doesn't turn is left as it is, and mirroring twice gives back the original.
+- **The blanket keeps its length.** The slack and the two drawings always add up to it, and it's laid out as one chain, in order, with four links to a foot.
+- **Nobody is robbed while there's slack.** A movement gets what it asks for, or else leaves its sleeper with the whole blanket. What it gains goes into one new flourish of the shape asked for, and it takes only from the newest end of the other's drawing.
+- **The record is true.** It has the time, the gain and the shares for each turn that has begun. It has a theft, with the right feet and flourishes, just where the other sleeper lost something. Each finest hour is the right turn.
+- **Looking changes nothing.** At any time, the blanket is what the script would leave if its turns stopped there.
+- **A `mirror` copies the other sleeper's latest turn,** with left and right swapped and the same feet and degrees, and is refused if there's no such turn.
+- **The right titles are chosen** for the shares and the shapes, though how a tie between shapes is broken is only tested. A draw is fair just when the shares are equal and not nothing, and a sleeper is given a cold pose just when they have less than the other.
+- **Reading a script comes to an end,** and so does making its poster or diary. Every turn begins before six, and a mistake is blamed on a line that the script has.
+- **No file is touched** if the name after `-o` ends in `.night`. Nothing is saved when a script is refused for a mistake, or because it would be saved over.
 
-**Proved,** for every night, at dawn or any earlier time:
-- The slack and the two drawings always add up to the blanket's length.
-- A movement uses the slack first, and gets all that it asks for or else the whole blanket. It robs nobody while the slack is enough, and takes only from the newest end of the other's drawing.
-- What a movement gains goes into one new flourish of the shape asked for, which sets off the way that the sleeper faced. Their earlier flourishes are left alone.
-- Just the turns that begin at or before that time count. The blanket is what all their movements come to, in order, and is the same one that the script would leave at dawn if its turns stopped there.
-- Each of those turns is recorded, in order, with its time, the feet that its sleeper gained and the shares after it.
-- A sleeper's finest hour is the earliest turn after which their share was greatest. Only a sleeper who never held any has none.
-- One theft is recorded for each turn in which the other sleeper lost something, in order, and for no other turn. It has the right time, thief and feet, and lists just the flourishes that were lost or shortened. What a sleeper is said to have stolen, less what was stolen from them, is never more than they hold.
-- The blanket is laid out as one chain with four links for each foot. It runs through the left drawing from its newest flourish, then the slack, and then the right drawing from its oldest. No flourishes are merged but coils.
-- The fair draw is chosen for the bill just when the shares are equal and not nothing, and the icicle just when one sleeper alone has nothing. The statues, the shiver and the martyr follow their rules in NOTES.md too.
-- The warmer sleeper's title is chosen by what took most of their blanket: coils, tucks, letters or rolls. A sleeper is given a cold pose just when they have less than the other.
+The compiler also checks that making a poster or a diary can't reach a clock, a file or a random number.
 
-**Where the proofs stop.** Those about the night begin with the turns as they've been read, and end before anything is written as SVG or as a diary. They don't say:
-- that a repeat takes the right turns in each round
-- how far a roll really bends or turns its sleeper, whether it's mirrored or not
-- which way a robbed sleeper faces, or which way each link of a shape points
-- that the command never panics, or how much time and memory it takes
+### What is only tested
 
-**Only tested:**
-- What a script's words mean, which line is the one at fault, and that a damaged script ends in a poster or an announcement. That a carriage return can't hide a turn in a comment. Habits are compared with a model that writes each one out, and repeats with one that steps through the night.
-- That a night with `mirror` has the poster and the diary of that night written out by hand. Generated nights' turns and diaries are compared with a model that copies out the words, and so are one night's posters.
-- Counting a turn's movements against the 10,000, with generated mutters in turns, habits and mirrors, and what the announcement says of them.
-- The shapes and the turning, and that each link is a quarter of a foot.
-- Reading the time after `--at`, which is tried for every minute of the day in 20 spellings.
-- That the record reaches the small print and the diary, with the right times, names and goods, and that the diary has each turn's line and the feet that it asked for. Generated nights without letters are compared with a model that moves a foot at a time, and letters have examples.
-- That a poster at an earlier time is that of the script cut short, but for its sky and its time. That each frame has the right caption, shows what `--at` does, and covers nothing.
-- That the examples' posters without options stay the same, byte for byte.
-- That the bill prints each name with its own title, and that each sleeper is drawn at their own end, with the whole blanket in view. NOTES.md has the one exception, for long runs of small tucks.
-- That the first sleeper named lies on the left after nothing but tucks, kicks and snores, and whenever the two ends are at the same spot.
-- That no line of type meets another or crosses the border, by the widths of Times for ASCII and a few other characters. A viewer that uses a wider font may differ.
-- That a poster or a diary isn't saved over its script, which test/own_script.py tries for a poster through links and pipes. That a refusal has the right exit code and message, and that a wrong option or a script that can't be read saves nothing.
-- That the SVG's blanket, and each frame's, is in one piece of the right length, which test/posters.py measures.
-- The poster's size on opening and in a web page, which test/browser.py measures in Chromium alone.
-- Time and memory. test/long_scripts.py runs scripts of up to about 1 MB, built to be costly. The fullest night takes about a second and 330 MB, or two seconds and 430 MB with `--finest`. Beyond that, memory grows with the script, by about 60 times its size in the worst case that we measured. A poster can reach about 40 MB, and three times that with its frames. Chromium took a minute and a half to show one of 108 MB.
+The proofs about the night begin with the turns as they've been read, and stop before anything is written as SVG or as a diary. The rest is tested, by examples and against slow models.
 
-**Checked at run time:** the indexes, sums and ranges that the compiler couldn't prove safe, which `stet review --guards` lists. One that failed would stop the command with exit code 101. No script is known to do that.
+- **Reading is only tested.** That includes what the words mean, which turns a repeat takes, the count of 10,000 movements, which line is at fault and the time after `--at`.
+- **The picture is only tested.** That includes the shapes, how far a roll bends, which way a robbed sleeper faces, where the sleepers lie, and that the SVG's blanket is in one piece of the right length. Type is checked for overlaps by the widths of Times, so a wider font may differ. The poster's size is measured in Chromium alone.
+- **What is printed is only tested.** That includes the bill, the small print, the frames and the diary, and that a night with `mirror` prints as it would if written out by hand.
+- **Recognising the script that's being read is only tested,** through names, links and pipes. So are the exit codes, the messages, and that any other refusal saves nothing. We rely on Stet's library to leave the old file whole when a save fails.
 
-The code that reads a script and makes its poster or diary can't reach a clock, a file or a random number, which the compiler checks. That a script gives the same bytes twice is also tested.
+It isn't proved that the command never panics. Some indexes, sums and ranges are checked as it runs, and one that failed would stop it with exit code 101. No script is known to do that.
+
+Time and memory are only measured. The fullest night takes about a second and 330 MB, or two seconds and 430 MB with `--finest`, and a long script can add about 60 times its own size. A poster can reach about 40 MB, or three times that with frames, which a browser is slow to show.
+
+To run the checks, use `stet prove --thorough` and `stet test --thorough --scripts`.
