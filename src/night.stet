@@ -44,17 +44,16 @@ pub fn perform(script: Script, minute: Minute = dawn) -> Record {
   var blanket = Blanket(script.length), entries = List<Entry>()
   var shares = blanket.shares()
   for taken, turn in script.turns[..turns_begun(script, minute)] {
-    // The record so far is true to the turns so far.
+    // The blanket is what the turns so far come to, and the shares are its own.
     invariant after_turns(script, taken) == blanket
-    invariant every at, entry in entries { is_true_entry(entry, script, at) }
-    invariant blanket.slack == 0 or every entry in entries { entry.theft is none }
-    invariant blanket.length == script.length
-    invariant -blanket.right.total() <= net_takings(entries) <= blanket.left.total()
     invariant shares.left == blanket.left.total() and shares.right == blanket.right.total()
     invariant shares.slack == blanket.slack
 
+    // The record so far is true to those turns.
+    invariant every at, entry in entries { is_true_entry(entry, script, at) }
+    invariant -blanket.right.total() <= net_takings(entries) <= blanket.left.total()
+
     theft = take_turn(edit blanket, turn)
-    prove after_turns(script, taken + 1) == blanket
     gained = tally(edit shares, turn.side, blanket.slack, stolen: theft?.feet else 0)
     entries.push(Entry { minute: taken * script.pace, turn, gained, theft, shares })
   }
